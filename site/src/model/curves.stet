@@ -1,0 +1,82 @@
+// How boards fail, and how boilers are retired, as they get older.
+import ./percent { Count, Percent }
+
+// The first batch is this old in the last promised year.
+pub const oldest_age = 24
+
+pub type Age = Int where 0 <= it <= oldest_age
+pub type EarlyRate = Percent where it <= 3
+pub type WornRate = Percent where 3 <= it <= 25
+pub type WearAge = Int where 2 <= it <= 16
+pub type WearYears = Int where 1 <= it <= 12
+pub type MedianLife = Int where 8 <= it <= 24
+
+// Boards fail at `early_rate` until their boiler is `wear_age` years old. Over the next
+// `wear_years` the rate climbs in a straight line to `worn_rate`, and there it stays.
+pub data Failures {
+  early_rate: EarlyRate,
+  wear_age: WearAge,
+  wear_years: WearYears,
+  worn_rate: WornRate,
+}
+
+// The share of boilers of this age that need a board during a year.
+pub fn Failures.rate_at(self, age: Age) -> Percent {
+  claim if age <= @wear_age { result.units == @early_rate.units }
+  claim if age >= @wear_age + @wear_years { result.units == @worn_rate.units }
+
+  years_worn = (age - @wear_age).clamp(0, @wear_years)
+  whole_climb = @worn_rate.units - @early_rate.units
+  Percent.units(@early_rate.units + whole_climb * years_worn / @wear_years)
+}
+
+// How many of a batch are still in service at this age. The curve is log-logistic, so few go early,
+// half have gone by the median life, and some linger long after it.
+pub fn survivors(installed: Count, age: Age, median_life: MedianLife) -> Count {
+  claim result <= installed
+  claim if age == 0 { result == installed }
+  claim if age == median_life { result == installed / 2 }
+
+  weight = fourth_power(median_life)
+  installed * weight / (weight + fourth_power(age))
+}
+
+fn fourth_power(years: Age) -> Count { (years * years) * (years * years) }
+
+pub proof fn failures_never_fall_with_age(failures: Failures, younger: Age, older: Age) {
+  require younger <= older
+  claim failures.rate_at(younger) <= failures.rate_at(older)
+}
+
+pub proof fn retired_boilers_stay_retired(
+  installed: Count,
+  younger: Age,
+  older: Age,
+  life: MedianLife,
+) {
+  require younger <= older
+  claim survivors(installed, older, life) <= survivors(installed, younger, life)
+
+  weight = fourth_power(life)
+  prove younger * younger <= older * older
+  prove fourth_power(younger) <= fourth_power(older)
+  larger_divisor(installed * weight, weight + fourth_power(younger), weight + fourth_power(older))
+}
+
+proof fn larger_divisor(whole: Int, smaller: Int, larger: Int) {
+  require whole >= 0 and 0 < smaller <= larger
+  claim whole / larger <= whole / smaller
+}
+
+test "the failure rate is flat until wear sets in, and then climbs to the worn rate" {
+  failures = Failures { early_rate: 0.5, wear_age: 8, wear_years: 5, worn_rate: 6.5 }
+  expect failures.rate_at(0) == 0.5 and failures.rate_at(8) == 0.5
+  expect failures.rate_at(9) == 1.7 and failures.rate_at(12) == 5.3
+  expect failures.rate_at(13) == 6.5 and failures.rate_at(24) == 6.5
+}
+
+test "a seventeenth of a batch has gone at half the median life, and is left at twice it" {
+  expect survivors(1700, 5, 10) == 1600
+  expect survivors(1700, 10, 10) == 850
+  expect survivors(1700, 20, 10) == 100
+}

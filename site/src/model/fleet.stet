@@ -1,0 +1,42 @@
+// The boilers in service, and the boards that they need, batch by batch.
+import ./curves { Failures, MedianLife, survivors }
+import ./percent { Count, nearest_share }
+import ./years { PastYear, Year }
+
+// The boilers that were installed in one year.
+pub data Batch { key year: PastYear, installed: Count }
+
+pub data Fleet { batches: List<Batch>, failures: Failures, median_life: MedianLife }
+
+// A year's retirements are taken at its start, so a boiler is in service for all of a year or none.
+pub fn Fleet.batch_in_service(self, batch: Batch, year: Year) -> Count {
+  claim result <= batch.installed
+  claim if year < batch.year { result == 0 }
+  claim if year == batch.year { result == batch.installed }
+
+  if year < batch.year { return 0 }
+  survivors(batch.installed, year - batch.year, @median_life)
+}
+
+pub fn Fleet.batch_demand(self, batch: Batch, year: Year) -> Count {
+  // Demand is the failure rate's share of the boilers that are left, and not of those installed.
+  claim if year >= batch.year {
+    result == nearest_share(@batch_in_service(batch, year), @failures.rate_at(year - batch.year))
+  }
+
+  // Whatever the rate, each board that's needed has a boiler in service to go in.
+  claim result <= @batch_in_service(batch, year)
+
+  if year < batch.year { return 0 }
+  nearest_share(@batch_in_service(batch, year), @failures.rate_at(year - batch.year))
+}
+
+pub fn Fleet.in_service(self, year: Year) -> Count {
+  @batches.sum(batch => @batch_in_service(batch, year))
+}
+
+pub fn Fleet.demand(self, year: Year) -> Count {
+  claim result <= @in_service(year)
+
+  @batches.sum(batch => @batch_demand(batch, year))
+}
