@@ -1,0 +1,117 @@
+// The stock of boards, from the day that the last order arrives.
+import ./percent { Count, Percent, whole_share }
+
+pub type Turnaround = Int where 1 <= it <= 3
+
+// A repair swaps a board from stock for a failed one. `return_rate` of those are sent back, and
+// `success_rate` of the returns are refurbished, to arrive in stock `turnaround` years later.
+pub data Refurbishment { return_rate: Percent, success_rate: Percent, turnaround: Turnaround }
+
+// One year's line in the ledger. Arrivals come as the year begins, so they can be issued during it.
+pub type StockYear {
+  pub readonly opening: Count,
+  pub readonly arrivals: Count,
+  pub readonly issued: Count,
+  pub readonly closing: Count,
+  pub readonly needed: Count,
+  pub readonly unmet: Count,
+  pub readonly returned: Count,
+}
+  claim @closing == @opening + @arrivals - @issued
+  claim @needed == @issued + @unmet
+  // Nobody is left without heat while there's a board on the shelf.
+  claim @unmet == 0 or @closing == 0
+  // A failed board only comes back if it was replaced.
+  claim @returned <= @issued
+
+fn run_year(opening: Count, arrivals: Count, needed: Count, return_rate: Percent) -> StockYear {
+  issued = min(needed, opening + arrivals)
+  StockYear {
+    opening,
+    arrivals,
+    issued,
+    closing: opening + arrivals - issued,
+    needed,
+    unmet: needed - issued,
+    returned: whole_share(issued, return_rate),
+  }
+}
+
+// Runs an order down through each year's demand. What's unmet is lost, and isn't carried forward.
+pub fn ledger(order: Count, demand: [Count], refurbishment: Refurbishment) -> List<StockYear> {
+  spec delay = refurbishment.turnaround
+  claim result.size == demand.size
+  claim every i in 0..result.size { result[i].needed == demand[i] }
+  claim every i in 0..result.size {
+    result[i].opening == if i == 0 { order } else { result[i - 1].closing }
+  }
+
+  claim every year in result {
+    year.returned == whole_share(year.issued, refurbishment.return_rate)
+  }
+
+  claim every i in 0..result.size {
+    result[i].arrivals
+      == if i < delay {
+        0
+      } else {
+        whole_share(result[i - delay].returned, refurbishment.success_rate)
+      }
+  }
+
+  var years = List<StockYear>()
+  for i, needed in demand {
+    opening = years.last()?.closing else order
+    due = if i < refurbishment.turnaround {
+      0
+    } else {
+      years[i - refurbishment.turnaround].returned
+    }
+
+    arrivals = whole_share(due, refurbishment.success_rate)
+    years.push(run_year(opening, arrivals, needed, refurbishment.return_rate))
+  }
+
+  years
+}
+
+// By the end of any year, no more boards have been refurbished than had come back before it began.
+pub proof fn nothing_is_refurbished_early(
+  order: Count,
+  demand: [Count],
+  refurbishment: Refurbishment,
+  year: Size,
+) {
+  require year < demand.size
+
+  spec years = ledger(order, demand, refurbishment)
+  claim years[..year + 1].sum(it => it.arrivals) <= years[..year].sum(it => it.returned)
+
+  arrivals_trail_returns(years, refurbishment.turnaround, year + 1)
+}
+
+proof fn arrivals_trail_returns(years: [StockYear], delay: Turnaround, count: Int) {
+  require 0 <= count <= years.size
+  require every i in 0..years.size {
+    years[i].arrivals <= if i < delay { 0 } else { years[i - delay].returned }
+  }
+
+  claim years[..count].sum(it => it.arrivals)
+    <= years[..max(count - delay, 0)].sum(it => it.returned)
+
+  if count > 0 { arrivals_trail_returns(years, delay, count - 1) }
+}
+
+// Every board that was ordered or refurbished has either been issued or is still on the shelf.
+pub proof fn no_board_is_lost(
+  order: Count,
+  demand: [Count],
+  refurbishment: Refurbishment,
+  year: Size,
+) {
+  require year < demand.size
+
+  spec years = ledger(order, demand, refurbishment)
+  claim order + years[..year + 1].sum(it => it.arrivals)
+    == years[..year + 1].sum(it => it.issued) + years[year].closing
+}
