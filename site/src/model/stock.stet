@@ -37,27 +37,27 @@ fn run_year(opening: Count, arrivals: Count, needed: Count, return_rate: Percent
   }
 }
 
+// Each year opens with what the one before left, and its only arrivals are refurbished from boards
+// that came back a whole turnaround earlier.
+pub spec fn is_ledger_of(
+  years: [StockYear],
+  order: Count,
+  demand: [Count],
+  refurbishment: Refurbishment,
+) -> Bool {
+  delay = refurbishment.turnaround
+  years.size == demand.size and every i in 0..years.size {
+    due = if i < delay { 0 } else { years[i - delay].returned }
+    years[i].needed == demand[i]
+      and years[i].opening == (if i == 0 { order } else { years[i - 1].closing })
+      and years[i].arrivals == due * refurbishment.success_rate.units / 1000
+      and years[i].returned == years[i].issued * refurbishment.return_rate.units / 1000
+  }
+}
+
 // Runs an order down through each year's demand. What's unmet is lost, and isn't carried forward.
 pub fn ledger(order: Count, demand: [Count], refurbishment: Refurbishment) -> List<StockYear> {
-  spec delay = refurbishment.turnaround
-  claim result.size == demand.size
-  claim every i in 0..result.size { result[i].needed == demand[i] }
-  claim every i in 0..result.size {
-    result[i].opening == if i == 0 { order } else { result[i - 1].closing }
-  }
-
-  claim every year in result {
-    year.returned == whole_share(year.issued, refurbishment.return_rate)
-  }
-
-  claim every i in 0..result.size {
-    result[i].arrivals
-      == if i < delay {
-        0
-      } else {
-        whole_share(result[i - delay].returned, refurbishment.success_rate)
-      }
-  }
+  claim is_ledger_of(result, order, demand, refurbishment)
 
   var years = List<StockYear>()
   for i, needed in demand {

@@ -1,0 +1,71 @@
+// The smallest order that lasts.
+import ./percent { Count, whole_share }
+import ./stock { Refurbishment, StockYear, is_ledger_of, ledger }
+
+// While every repair is made, the boards that come back depend on demand alone. So the stock falls
+// by the same amounts whatever was ordered, and the order has to cover its deepest fall. That may
+// come before the last year, if refurbished boards later arrive faster than they're needed.
+pub fn smallest_order(demand: [Count], refurbishment: Refurbishment) -> Count {
+  claim every count in 0..=demand.size { fall_after(count, demand, refurbishment) <= result }
+  claim any count in 0..=demand.size { fall_after(count, demand, refurbishment) == result }
+
+  var fall = 0, deepest = 0
+  for i, needed in demand {
+    invariant fall == fall_after(i, demand, refurbishment)
+    invariant every count in 0..=i { fall_after(count, demand, refurbishment) <= deepest }
+    invariant any count in 0..=i { fall_after(count, demand, refurbishment) == deepest }
+
+    fall += needed - full_arrivals(i, demand, refurbishment)
+    deepest = max(deepest, fall)
+  }
+
+  deepest
+}
+
+// The ledger has no unmet demand with the suggested order or any larger one, and has some with
+// every smaller one.
+pub proof fn only_that_much_lasts(order: Count, demand: [Count], refurbishment: Refurbishment) {
+  spec years = ledger(order, demand, refurbishment)
+  claim (every year in years { year.unmet == 0 })
+    == (order >= smallest_order(demand, refurbishment))
+
+  stock_follows_the_fall(years, demand.size, order, demand, refurbishment)
+}
+
+// The refurbished boards that arrive in a year, if every earlier repair was made.
+fn full_arrivals(year: Size, demand: [Count], refurbishment: Refurbishment) -> Count {
+  require year < demand.size
+
+  if year < refurbishment.turnaround { return 0 }
+  returned = whole_share(demand[year - refurbishment.turnaround], refurbishment.return_rate)
+  whole_share(returned, refurbishment.success_rate)
+}
+
+// How far the stock has fallen after `count` years in which every repair was made.
+spec fn fall_after(count: Int, demand: [Count], refurbishment: Refurbishment) -> Int {
+  if count <= 0 or count > demand.size { return 0 }
+  source = count - 1 - refurbishment.turnaround
+  returned = if source < 0 { 0 } else { demand[source] * refurbishment.return_rate.units / 1000 }
+  arrivals = returned * refurbishment.success_rate.units / 1000
+  fall_after(count - 1, demand, refurbishment) + demand[count - 1] - arrivals
+}
+
+proof fn stock_follows_the_fall(
+  years: [StockYear],
+  count: Size,
+  order: Count,
+  demand: [Count],
+  refurbishment: Refurbishment,
+) {
+  require count <= demand.size and is_ledger_of(years, order, demand, refurbishment)
+
+  spec has_lasted = every i in 0..count { years[i].unmet == 0 }
+  claim has_lasted == every n in 0..=count { fall_after(n, demand, refurbishment) <= order }
+  claim if has_lasted and count > 0 {
+    years[count - 1].closing == order - fall_after(count, demand, refurbishment)
+  }
+
+  if count > 0 {
+    stock_follows_the_fall(years, count - 1, order, demand, refurbishment)
+  }
+}
