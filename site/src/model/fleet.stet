@@ -3,8 +3,10 @@ import ./curves { Failures, MedianLife, survivors }
 import ./percent { Count, nearest_share }
 import ./years { PastYear, Year }
 
+pub type YearlyFigure = Int where 0 <= it <= 5_000_000, "must be from 0 to 5,000,000"
+
 // The boilers that were installed in one year.
-pub data Batch { key year: PastYear, installed: Count }
+pub data Batch { key year: PastYear, installed: YearlyFigure }
 
 pub data Fleet { batches: List<Batch>, failures: Failures, median_life: MedianLife }
 

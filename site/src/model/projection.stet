@@ -1,0 +1,82 @@
+// What follows from a scenario. The page draws these figures, and works out none of its own.
+import ./percent { Count }
+import ./scenario { Scenario }
+import ./sizing { smallest_order }
+import ./stock { StockYear, is_ledger_of, ledger }
+import ./trend { extend_sales }
+import ./years { order_year, promised_year_count }
+
+// How one order fares over the promised years.
+pub data Outcome { order: Count, years: List<StockYear> }
+
+pub fn Outcome.unmet(self) -> Count {
+  claim (result == 0) == every year in @years { year.unmet == 0 }
+
+  @years.sum(year => year.unmet)
+}
+
+pub fn Outcome.left_over(self) -> Count { @years.last()?.closing else @order }
+
+pub fn Outcome.refurbished(self) -> Count { @years.sum(year => year.arrivals) }
+
+pub fn Outcome.first_short_year(self) -> Int? {
+  @years.find_where(year => year.unmet > 0).map(i => order_year + i)
+}
+
+// `demand` and `trend` have a figure for each promised year.
+pub type Projection {
+  pub readonly scenario: Scenario,
+  pub readonly demand: List<Count>,
+  pub readonly suggested_order: Count,
+  pub readonly trend: List<Count>,
+  pub readonly trend_order: Count,
+  pub readonly outcome: Outcome,
+}
+
+pub fn Projection.new(scenario: Scenario) -> Projection {
+  spec outcome = result.outcome
+  claim result.demand.size == 10
+  claim every i in 0..10 { result.demand[i] == scenario.fleet.demand(2027 + i) }
+  claim is_ledger_of(outcome.years, outcome.order, result.demand, scenario.refurbishment)
+  claim if scenario.order is :suggested { outcome.order == result.suggested_order }
+  claim if scenario.order is :own(boards) { outcome.order == boards }
+  claim (outcome.unmet() == 0) == (outcome.order >= result.suggested_order)
+
+  demand = List.filled_by(promised_year_count, i => scenario.fleet.demand(order_year + i))
+  trend = extend_sales(scenario.sales)
+  suggested_order = smallest_order(demand, scenario.refurbishment)
+  trend_order = smallest_order(trend, scenario.refurbishment)
+  order: Count = match scenario.order {
+    :suggested => suggested_order
+    :trend => trend_order
+    :own(boards) => boards
+  }
+
+  years = ledger(order, demand, scenario.refurbishment)
+  proof sizing.only_that_much_lasts(order, demand, scenario.refurbishment)
+  Projection {
+    scenario,
+    demand,
+    suggested_order,
+    trend,
+    trend_order,
+    outcome: Outcome { order, years },
+  }
+}
+
+// How a different order would fare, if this projection came true.
+pub fn Projection.outcome_of(self, order: Count) -> Outcome {
+  claim is_ledger_of(result.years, order, @demand, @scenario.refurbishment)
+
+  Outcome { order, years: ledger(order, @demand, @scenario.refurbishment) }
+}
+
+// The promised year with the most demand, or the earliest if several tie, and that demand.
+pub fn Projection.peak(self) -> (Int, Count) {
+  var peak = (order_year, @demand[0])
+  for i, needed in @demand {
+    if needed > peak.1 { peak = (order_year + i, needed) }
+  }
+
+  peak
+}

@@ -1,0 +1,43 @@
+// The expected figures were worked out by a separate program, which tried each order in turn.
+import ./curves
+import ./fleet
+import ./scenario { principal }
+
+test "the principal projection peaks long after past sales would suggest" {
+  projection = Projection(principal)
+  expect projection.demand == [2634, 3414, 4493, 5736, 6921, 7825, 8297, 8313, 7955, 7344]
+  expect projection.peak() == (2034, 8313)
+  expect projection.suggested_order == 47_373
+  expect projection.outcome.left_over() == 0 and projection.outcome.first_short_year() is none
+}
+
+test "one board fewer leaves a repair unmet in the last year" {
+  outcome = Projection(Scenario { ..principal, order: :own(47_372) }).outcome
+  expect outcome.unmet() == 1 and outcome.first_short_year() == 2036
+}
+
+test "an order that's sized on past sales runs out early" {
+  outcome = Projection(Scenario { ..principal, order: :trend }).outcome
+  expect outcome.order == 24_186
+  expect outcome.unmet() == 29_364 and outcome.first_short_year() == 2032
+}
+
+test "any figures that can be entered give an order that just lasts" (
+  installed: [fleet.YearlyFigure; 15],
+  sales: [fleet.YearlyFigure; 15],
+  failures: curves.Failures,
+  median_life: curves.MedianLife,
+  refurbishment: stock.Refurbishment,
+) {
+  batches = List.filled_by(15, i => fleet.Batch { year: 2012 + i, installed: installed[i] })
+  projection = Projection(Scenario {
+    fleet: fleet.Fleet { batches, failures, median_life },
+    sales,
+    refurbishment,
+    order: :suggested,
+  })
+
+  order = projection.suggested_order
+  expect projection.outcome.unmet() == 0
+  expect order == 0 or projection.outcome_of(order - 1).unmet() > 0
+}

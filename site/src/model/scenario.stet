@@ -1,0 +1,48 @@
+// Everything that the planner can change.
+import ./curves { Failures }
+import ./fleet { Batch, Fleet, YearlyFigure }
+import ./stock { Refurbishment }
+import ./years { first_year, past_year_count }
+
+// The limit is above what the largest fleet would need if every board failed every year.
+pub type OwnOrder = Int
+  where 0 <= it <= 999_999_999, "Enter a whole number of boards, from 0 to 999,999,999."
+
+// The first two follow the assumptions, while the planner's own figure stays as she set it.
+pub type OrderChoice = suggested | trend | own(OwnOrder)
+
+// There's a batch and a figure for boards sold for each past year, in order.
+pub data Scenario {
+  fleet: Fleet,
+  sales: List<YearlyFigure>,
+  refurbishment: Refurbishment,
+  order: OrderChoice,
+}
+  where sales.size == past_year_count
+    and fleet.batches.size == past_year_count
+    and every i in 0..past_year_count { fleet.batches[i].year == first_year + i }
+
+// These figures are invented. Installations peak in 2019, so the largest batches are about to wear.
+const installations: List<YearlyFigure> = [
+  2400, 3600, 5200, 8100, 13_500, 22_800, 34_600, 41_200, 38_400, 29_500, 19_700, 13_200, 8900,
+  5600, 2800,
+]
+
+const recorded_sales: List<YearlyFigure> = [
+  11, 41, 62, 124, 188, 347, 521, 809, 990, 1214, 1298, 1490, 1601, 1862, 2127,
+]
+
+// The scenario that the page opens with.
+pub const principal = Scenario {
+  fleet: Fleet {
+    batches: List.filled_by(past_year_count, i => Batch {
+      year: first_year + i,
+      installed: installations[i],
+    }),
+    failures: Failures { early_rate: 0.6, wear_age: 9, wear_years: 5, worn_rate: 9 },
+    median_life: 14,
+  },
+  sales: recorded_sales,
+  refurbishment: Refurbishment { return_rate: 70, success_rate: 40, turnaround: 1 },
+  order: :suggested,
+}

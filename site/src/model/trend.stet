@@ -1,0 +1,33 @@
+// The forecast that a planner would make from past sales alone, which the model is set against.
+import ./fleet { YearlyFigure }
+import ./percent { Count }
+import ./years { promised_year_count }
+
+pub const fitted_years = 5
+
+// Extends the least-squares line through the last five years' sales over the promised years.
+pub fn extend_sales(sales: [YearlyFigure]) -> List<Count> {
+  require sales.size >= fitted_years
+
+  recent = sales[sales.size - fitted_years..]
+
+  // For five evenly spaced points, the line's middle and its slope are both whole tenths.
+  middle_tenths = 2 * recent.sum()
+  slope_tenths = 2 * (recent[4] - recent[0]) + recent[3] - recent[1]
+  List.filled_by(promised_year_count, i => {
+    years_from_middle = i + 3
+    max(middle_tenths + slope_tenths * years_from_middle + 5, 0) / 10
+  })
+}
+
+test "only the last five years set the trend" {
+  expect extend_sales([900, 10, 20, 30, 40, 50])[..3] == [60, 70, 80]
+}
+
+test "the line is fitted to all five, and not just drawn between the ends" {
+  expect extend_sales([100, 100, 100, 200, 100])[..2] == [150, 160]
+}
+
+test "falling sales stop at zero" {
+  expect extend_sales([65, 55, 45, 35, 25]) == [15, 5, 0, 0, 0, 0, 0, 0, 0, 0]
+}
