@@ -1,0 +1,44 @@
+// Bars that are stacked by installation year, with the oldest batch at the bottom.
+import ../model/fleet { Batch }
+import ../model/years { PastYear, Year, all_years, first_year, past_year_count }
+import ./scale { Scale }
+
+const bar_share = 0.84
+
+pub data Segment { year: Year, batch_year: PastYear, top: Int, amount: Int }
+
+pub fn stack(batches: [Batch], measure: fn(Batch, Year) -> Int) -> List<Segment> {
+  var segments = List<Segment>()
+  for year in all_years {
+    var top = 0
+    for batch in batches {
+      if batch.year > year { continue }
+      amount = measure(batch, year)
+      top += amount
+      segments.push(Segment { year, batch_year: batch.year, top, amount })
+    }
+  }
+
+  segments
+}
+
+// How far a batch's color is from the oldest's to the newest's, as a percentage.
+pub fn newness(batch_year: PastYear) -> Int {
+  100 * (batch_year - first_year) / (past_year_count - 1)
+}
+
+pub view BatchBars(scale: Scale, segments: [Segment]) {
+  width = scale.column_width() * bar_share
+
+  for segment in segments key (segment.year, segment.batch_year) {
+    <rect
+      data-year={segment.year}
+      data-batch={segment.batch_year}
+      x="{scale.center(segment.year) - width / 2.0}%"
+      y="{scale.y(segment.top)}%"
+      width="{width}%"
+      height="{scale.height(segment.amount)}%"
+      style.--newness="{newness(segment.batch_year)}%"
+    />
+  }
+}

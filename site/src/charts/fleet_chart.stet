@@ -1,0 +1,21 @@
+import ../model/years { first_year, last_year }
+import ../plan
+import ./batch_bars { BatchBars, stack }
+import ./plot { Figure, Plot }
+import ./scale { Axis, Scale }
+
+pub view FleetChart() {
+  live fleet = plan.current.fleet
+  live segments = stack(@fleet.batches, (batch, year) => @fleet.batch_in_service(batch, year))
+  live scale = Scale { first_year, last_year, axis: Axis.covering(@segments.map(it => it.top)) }
+
+  <Figure
+    number={1}
+    title="The fleet is down to {@fleet.in_service(last_year).with_commas()} by {last_year}"
+    measure="Boilers in service, by installation year (oldest at the bottom)"
+  >
+    <Plot scale={@scale} label="Boilers in service">
+      <BatchBars scale={@scale} segments={@segments}/>
+    </Plot>
+  </Figure>
+}

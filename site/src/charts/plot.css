@@ -1,0 +1,14 @@
+figure { display: flex; flex-direction: column; gap: 0.4rem; margin: 0; padding-top: 0.6rem; border-top: 1px solid var(--foreground) }
+figcaption { color: inherit }
+
+/* The axes' labels are drawn in this margin. */
+.plot { height: 12.5rem; margin: 1.1rem 0.5rem 1.5rem 3.1rem }
+svg { display: block; width: 100%; height: 100%; overflow: visible }
+
+text { fill: var(--muted-foreground); font-size: 0.72rem }
+.tick { text-anchor: end }
+.year { text-anchor: middle }
+
+.gridline { stroke: var(--border); shape-rendering: crispEdges }
+.zero { stroke: var(--muted-foreground) }
+.projected { fill: var(--stock); opacity: 0.07 }
