@@ -19,6 +19,7 @@
   --page-margin: max(1rem, (100% - 86rem) / 2, 2.2vw);
 }
 
+h1, h2, h3, p { margin: 0 }
 h1, h2 { font-family: var(--font-heading); font-weight: 700; letter-spacing: -0.01em }
 h2 { font-size: 1.45rem }
 h3 { font: 700 1rem/1.3 var(--font-sans); letter-spacing: 0 }

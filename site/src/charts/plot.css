@@ -12,3 +12,7 @@ text { fill: var(--muted-foreground); font-size: 0.72rem }
 .gridline { stroke: var(--border); shape-rendering: crispEdges }
 .zero { stroke: var(--muted-foreground) }
 .projected { fill: var(--stock); opacity: 0.07 }
+
+@media (max-width: 28rem) {
+  .every-year text:nth-child(even) { display: none }
+}

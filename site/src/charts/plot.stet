@@ -2,6 +2,9 @@
 import ../model/years { order_year }
 import ./scale { Scale }
 
+// The stock chart shows the order itself in the column before the first promised year.
+pub const order_column = order_year - 1
+
 pub view Figure(number: Int, title: Str, measure: Str, children: view()) {
   <figure id="figure-{number}">
     <figcaption>
@@ -15,19 +18,38 @@ pub view Figure(number: Int, title: Str, measure: Str, children: view()) {
 pub view Plot(scale: Scale, label: Str, children: view()) {
   <div class="plot" role="img" aria-label={label}>
     <svg aria-hidden="true">
-      if scale.first_year < order_year { <ProjectedYears scale={scale}/> }
+      if scale.first_year == order_column {
+        <OrderAndPromisedYears scale={scale}/>
+      } else {
+        <PastAndPromisedYears scale={scale}/>
+      }
       <Gridlines scale={scale}/>
-      <YearLabels scale={scale}/>
       children()
     </svg>
   </div>
 }
 
-view ProjectedYears(scale: Scale) {
+view PastAndPromisedYears(scale: Scale) {
   left = scale.left(order_year)
 
   <rect class="projected" x="{left}%" width="{100.0 - left}%" height="100%"/>
   <text x="{left}%" y="-5">"Promised years →"</text>
+  for year in scale.first_year..=scale.last_year by 3 {
+    <ColumnLabel x={scale.center(year)} label="{year}"/>
+  }
+}
+
+view OrderAndPromisedYears(scale: Scale) {
+  <g class="every-year">
+    <ColumnLabel x={scale.center(order_column)} label="Order"/>
+    for year in order_year..=scale.last_year {
+      <ColumnLabel x={scale.center(year)} label="{year}"/>
+    }
+  </g>
+}
+
+view ColumnLabel(x: F64, label: Str) {
+  <text class="year" x="{x}%" y="100%" dy="1.4em">{label}</text>
 }
 
 view Gridlines(scale: Scale) {
@@ -35,12 +57,6 @@ view Gridlines(scale: Scale) {
     y = scale.y(tick)
     <line class="gridline" class.zero={tick == 0} x2="100%" y1="{y}%" y2="{y}%"/>
     <text class="tick" x="-6" y="{y}%" dy="0.35em">{tick_label(tick)}</text>
-  }
-}
-
-view YearLabels(scale: Scale) {
-  for year in scale.first_year..=scale.last_year by 3 {
-    <text class="year" x="{scale.center(year)}%" y="100%" dy="1.4em">{year}</text>
   }
 }
 

@@ -22,3 +22,7 @@ pub fn bar(tab: BrowserTab, figure: Int, selector: Str) -> (Int, Int) {
 pub fn segment(year: Int, batch_year: Int) -> Text {
   "[data-year='{year}'][data-batch='{batch_year}']"
 }
+
+pub fn dot(tab: BrowserTab, figure: Int, series: Str, year: Int) -> Int {
+  value_at(tab, figure, position(tab, "#figure-{figure} .{series} [data-year='{year}']", "cy"))
+}

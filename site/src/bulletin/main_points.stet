@@ -1,0 +1,36 @@
+import ../model/projection { Outcome }
+import ../model/years { last_year }
+import ../plan
+import ../wording { boards, repairs }
+
+pub view MainPoints() {
+  live projected = plan.projected
+  live on_suggested = @projected.outcome_of(@projected.suggested_order)
+  live on_trend = @projected.outcome_of(@projected.trend_order)
+
+  <dl id="main-points" aria-label="Main points">
+    <div class="lead">
+      <dt>"Suggested last order"</dt>
+      <dd id="suggested-order">{boards(@projected.suggested_order)}</dd>
+      <dd>"The smallest order that meets every repair to the end of {last_year}."</dd>
+    </div>
+    <div>
+      <dt>"Demand over ten years"</dt>
+      <dd>{repairs(@projected.demand.sum())}</dd>
+      <dd>
+        "Refurbishment adds {boards(@on_suggested.refurbished())} to stock, if every repair is made."
+      </dd>
+    </div>
+    <div>
+      <dt>"Extending past sales would order"</dt>
+      <dd>{boards(@projected.trend_order)}</dd>
+      <dd>{fate(@on_trend)}</dd>
+    </div>
+  </dl>
+}
+
+fn fate(outcome: Outcome) -> Text {
+  year = outcome.first_short_year()
+    else return "That lasts, and leaves {boards(outcome.left_over())} over."
+  "That runs short in {year}, and leaves {repairs(outcome.unmet())} unmet."
+}

@@ -1,0 +1,14 @@
+import test_tabs { css, open_tab }
+
+with test_tabs
+
+test "the main points set the suggested order against one from past sales" {
+  expect open_tab("/").texts(css("#main-points dd")) == [
+    "47,373 boards",
+    "The smallest order that meets every repair to the end of 2036.",
+    "62,932 repairs",
+    "Refurbishment adds 15,559 boards to stock, if every repair is made.",
+    "24,186 boards",
+    "That runs short in 2032, and leaves 29,364 repairs unmet.",
+  ]
+}

@@ -1,0 +1,28 @@
+import ../model/years { first_year, last_year, order_year }
+import ../plan
+import ../wording
+import ./batch_bars { BatchBars, stack }
+import ./marks { Series }
+import ./plot { Figure, Plot }
+import ./scale { Axis, Scale }
+
+pub view DemandChart() {
+  live fleet = plan.current.fleet
+  live sales = plan.current.sales.map(sold => Int(sold))
+  live trend = plan.projected.trend
+  live segments = stack(@fleet.batches, (batch, year) => @fleet.batch_demand(batch, year))
+  live axis = Axis.covering(@segments.map(it => it.top) + @sales + @trend)
+  live scale = Scale { first_year, last_year, axis: @axis }
+
+  <Figure
+    number={2}
+    title={wording.demand_headline(plan.projected)}
+    measure="Boards needed each year, by installation year"
+  >
+    <Plot scale={@scale} label="Boards needed">
+      <BatchBars scale={@scale} segments={@segments}/>
+      <Series scale={@scale} mark={:sales} start_year={first_year} values={@sales}/>
+      <Series scale={@scale} mark={:trend} start_year={order_year} values={@trend}/>
+    </Plot>
+  </Figure>
+}

@@ -1,0 +1,20 @@
+import test_tabs { open_tab }
+import ./reading { bar, dot, segment }
+
+with test_tabs
+
+test "the bars reach each year's demand" {
+  tab = open_tab("/")
+  expect tab.is_visible("Figure 2: Future demand peaks in 2034, at 8,313 boards")
+  tops = [2026, 2027, 2034, 2036].map(year => bar(tab, 2, segment(year, 2026)).1)
+  expect tops == [2148, 2634, 8313, 7344]
+
+  // Half of the 2,400 oldest boilers are left in 2026, and 9% of those need a board.
+  expect bar(tab, 2, segment(2026, 2012)) == (0, 108)
+}
+
+test "recorded sales are drawn up to 2026, and their trend after it" {
+  tab = open_tab("/")
+  expect dot(tab, 2, "sales", 2012) == 11 and dot(tab, 2, "sales", 2026) == 2127
+  expect dot(tab, 2, "trend", 2027) == 2285 and dot(tab, 2, "trend", 2036) == 4112
+}

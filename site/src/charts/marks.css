@@ -1,0 +1,11 @@
+.order { fill: var(--foreground) }
+.stock { fill: var(--stock) }
+.issued { fill: color-mix(in oklab, var(--stock) 28%, var(--background)) }
+.refurbished { fill: var(--refurbished) }
+.unmet { fill: var(--unmet) }
+
+.series { pointer-events: none; stroke-width: 1.5 }
+
+.sales { fill: var(--foreground) }
+.sales circle { stroke: var(--background); stroke-width: 1 }
+.trend { fill: var(--background); stroke: var(--foreground) }

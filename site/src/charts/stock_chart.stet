@@ -1,0 +1,43 @@
+import ../model/stock { StockYear }
+import ../model/years { last_year, order_year }
+import ../plan
+import ../wording
+import ./marks { Bar }
+import ./plot { Figure, Plot, order_column }
+import ./scale { Axis, Scale }
+
+pub view StockChart() {
+  live outcome = plan.projected.outcome
+  live extremes = @outcome.years.flat_map(line => [line.opening + line.arrivals, -line.unmet])
+  live scale = Scale { first_year: order_column, last_year, axis: Axis.covering(@extremes) }
+
+  <Figure
+    number={3}
+    title={wording.stock_headline(@outcome)}
+    measure="Boards in stock at each year's end, with unmet demand below zero"
+  >
+    <Plot scale={@scale} label="Boards in stock">
+      <Bar scale={@scale} mark={:order} year={order_column} from={0} to={@outcome.order}/>
+      for i, line in @outcome.years key i {
+        <YearBars scale={@scale} year={order_year + i} line={line}/>
+      }
+    </Plot>
+  </Figure>
+}
+
+// Arrivals climb from last year's level, and issues come down from there to this year's.
+view YearBars(scale: Scale, year: Int, line: StockYear) {
+  available = line.opening + line.arrivals
+
+  <Bar scale={scale} mark={:stock} year={year} from={0} to={line.closing}/>
+  <Bar scale={scale} mark={:issued} year={year} from={line.closing} to={available}/>
+  <Bar
+    scale={scale}
+    mark={:refurbished}
+    year={year}
+    from={line.opening}
+    to={available}
+    share={0.4}
+  />
+  <Bar scale={scale} mark={:unmet} year={year} from={-line.unmet} to={0}/>
+}

@@ -1,0 +1,24 @@
+// The sentences that change with the figures.
+import ./model/projection { Outcome, Projection }
+import ./model/years { last_year }
+
+pub fn boards(count: Int) -> Text { counted(count, "board") }
+pub fn repairs(count: Int) -> Text { counted(count, "repair") }
+
+fn counted(count: Int, noun: Str) -> Text {
+  "{count.with_commas()} {noun}{if count == 1 { "" } else { "s" }}"
+}
+
+pub fn demand_headline(projection: Projection) -> Text {
+  (year, needed) = projection.peak()
+  if needed == 0 { return "No more boards are needed" }
+  "Future demand peaks in {year}, at {boards(needed)}"
+}
+
+pub fn stock_headline(outcome: Outcome) -> Text {
+  if outcome.first_short_year() is some(year) { return "Stock runs short in {year}" }
+  spare = if outcome.left_over() == 0 { "none" } else { outcome.left_over().with_commas() }
+  "Stock lasts through {last_year}, with {spare} to spare"
+}
+
+expect boards(1) == "1 board" and repairs(1200) == "1,200 repairs"
