@@ -34,6 +34,15 @@ main { padding: 0 var(--page-margin) 4rem }
 
 .note { max-width: 48rem; color: var(--muted-foreground); font-size: 0.8rem; line-height: 1.4 }
 
+/* The end of the page can be scrolled clear of the open drawer. */
+@media (width < 56rem) {
+  main:has(aside.open) { padding-bottom: 50dvh }
+}
+
+@media (min-width: 56rem) {
+  main { display: grid; grid-template-columns: 16.5rem minmax(0, 1fr); gap: 2.25rem }
+}
+
 @media (min-width: 72rem) {
   .figures { grid-template-columns: repeat(2, minmax(0, 1fr)) }
 }

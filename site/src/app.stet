@@ -3,10 +3,12 @@ import ./bulletin/masthead { Masthead }
 import ./charts/demand_chart { DemandChart }
 import ./charts/fleet_chart { FleetChart }
 import ./charts/stock_chart { StockChart }
+import ./controls/assumptions { Assumptions }
 
 view Page() {
   <Masthead/>
   <main>
+    <Assumptions/>
     <div class="report">
       <MainPoints/>
       <div class="figures">

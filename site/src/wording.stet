@@ -1,5 +1,7 @@
 // The sentences that change with the figures.
+import ./model/levers { Lever }
 import ./model/projection { Outcome, Projection }
+import ./model/scenario { Scenario }
 import ./model/years { last_year }
 
 pub fn boards(count: Int) -> Text { counted(count, "board") }
@@ -7,6 +9,15 @@ pub fn repairs(count: Int) -> Text { counted(count, "repair") }
 
 fn counted(count: Int, noun: Str) -> Text {
   "{count.with_commas()} {noun}{if count == 1 { "" } else { "s" }}"
+}
+
+pub fn setting(lever: Lever, scenario: Scenario) -> Text {
+  position = lever.position(scenario)
+  match lever.unit {
+    :tenths => "{position / 10}.{position % 10}%"
+    :percent => "{position}%"
+    :years => counted(position, "year")
+  }
 }
 
 pub fn demand_headline(projection: Projection) -> Text {

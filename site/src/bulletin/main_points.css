@@ -1,6 +1,6 @@
 dl { display: grid; grid-template-columns: repeat(auto-fit, minmax(12rem, 1fr)); margin: 0; background: var(--secondary) }
 div { padding: 0.75rem 1.1rem }
-dt { font-size: 0.85rem; font-weight: 700 }
+dt { color: inherit; font-size: 0.85rem; font-weight: 700 }
 dd { margin: 0; font-size: 0.82rem; line-height: 1.35 }
 dt + dd { font: 700 clamp(1.5rem, 2.5vw, 2rem) / 1.25 var(--font-heading); font-variant-numeric: lining-nums tabular-nums }
 

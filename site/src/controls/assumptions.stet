@@ -1,0 +1,79 @@
+import icons { Icon }
+import ../model/curves { oldest_age, survivors }
+import ../model/levers { Lever }
+import ../plan
+import ../wording
+import ./age_curve { AgeCurve }
+
+// This is a column beside the charts, or on a narrow screen a drawer under them. It's never modal,
+// since the point of moving a slider is to watch the charts.
+pub view Assumptions() {
+  var is_open = false
+
+  <aside aria-label="Assumptions" class.open={@is_open}>
+    <button id="drawer" class="plain" aria-expanded={@is_open} on.click={@is_open = not @is_open}>
+      <Icon name={if @is_open { icons.chevron_down } else { icons.sliders_horizontal }}/>
+      <strong>"Assumptions"</strong>
+      <span>"Suggested: {plan.projected.suggested_order.with_commas()}"</span>
+    </button>
+    <div class="levers">
+      <header><h2>"Assumptions"</h2></header>
+      <Failures/>
+      <Retirement/>
+      <Refurbishment/>
+    </div>
+  </aside>
+}
+
+view Failures() {
+  failures = plan.current.fleet.failures
+  rates = List.filled_by(oldest_age + 1, age => failures.rate_at(age).units)
+
+  <section id="failures">
+    <h3>"How failures rise with age"</h3>
+    <AgeCurve label="Boards failing" tenths={rates}/>
+    <Slider lever={:early_rate}/>
+    <Slider lever={:wear_age}/>
+    <Slider lever={:wear_years}/>
+    <Slider lever={:worn_rate}/>
+  </section>
+}
+
+view Retirement() {
+  median_life = plan.current.fleet.median_life
+  shares = List.filled_by(oldest_age + 1, age => Int(survivors(1000, age, median_life)))
+
+  <section id="retirement">
+    <h3>"How quickly boilers are retired"</h3>
+    <AgeCurve label="Boilers still in service" tenths={shares}/>
+    <Slider lever={:median_life}/>
+  </section>
+}
+
+view Refurbishment() {
+  <section>
+    <h3>"How many boards are refurbished"</h3>
+    <Slider lever={:return_rate}/>
+    <Slider lever={:success_rate}/>
+    <Slider lever={:turnaround}/>
+  </section>
+}
+
+view Slider(lever: Lever) {
+  position = lever.position(plan.current)
+  setting = wording.setting(lever, plan.current)
+
+  <label>
+    <span>{lever.label}</span>
+    <b>{setting}</b>
+    <input
+      type="range"
+      aria-label={lever.label}
+      aria-valuetext={setting}
+      min={lever.least}
+      max={lever.most}
+      value={position}
+      on.input={plan.move_lever(lever, value)}
+    />
+  </label>
+}

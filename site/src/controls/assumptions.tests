@@ -1,0 +1,55 @@
+import test_tabs { css, open_tab }
+
+with test_tabs
+
+// Each is a slider, where it's moved to, what it then says, and the order that follows.
+const moves = [
+  ("Young boards failing a year", "15", "1.5%", "53,638 boards"),
+  ("Wear sets in after", "7", "7 years", "66,595 boards"),
+  ("Failures then climb for", "1", "1 year", "67,269 boards"),
+  ("Worn boards failing a year", "120", "12.0%", "61,898 boards"),
+  ("Half are retired after", "10", "10 years", "21,744 boards"),
+  ("Failed boards sent back", "95", "95%", "41,815 boards"),
+  ("Returns that can be refurbished", "95", "95%", "25,975 boards"),
+  ("Back in stock after", "3", "3 years", "51,927 boards"),
+]
+
+test "each slider changes its own assumption" {
+  i = each(0..8)
+  (label, position, setting, order) = moves[i]
+  tab = open_tab("/")
+  tab.type(label, position)
+  expect tab.texts(css("aside label b"))[i] == setting
+  expect tab.texts(css("#suggested-order")) == [order]
+}
+
+test "every slider can go to both of its ends" {
+  tab = open_tab("/")
+  for lever in Lever.all { tab.type(lever.label, "{lever.least}") }
+  expect tab.texts(css("#suggested-order")) == ["18,478 boards"]
+  for lever in Lever.all { tab.type(lever.label, "{lever.most}") }
+  expect tab.texts(css("#suggested-order")) == ["27,430 boards"]
+}
+
+test "the sketches follow the sliders" {
+  tab = open_tab("/")
+  tab.type("Wear sets in after", "4")
+  tab.type("Half are retired after", "10")
+
+  // A point is an age, and its distance below the top of the axis in tenths of a percent.
+  expect tab.texts(css(".rates span")) == ["10%", "0", "100%", "0"]
+  failing = tab.attribute(css("#failures polyline"), "points") else ""
+  expect failing.contains(" 4,94 5,78 6,61 7,44 8,27 9,10 10,10 ")
+  surviving = tab.attribute(css("#retirement polyline"), "points") else ""
+  expect surviving.starts_with("0,0 ") and surviving.contains(" 10,500 ")
+}
+
+test "on a phone, the sliders are in a drawer that shows the answer" {
+  tab = open_tab("/")
+  tab.resize(390, 800)
+  expect not tab.is_visible("Half are retired after")
+  tab.click(css("#drawer"))
+  expect tab.is_visible("Half are retired after")
+  tab.type("Returns that can be refurbished", "0")
+  expect tab.is_visible("Suggested: 62,932")
+}
