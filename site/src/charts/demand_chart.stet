@@ -1,7 +1,9 @@
 import ../model/years { first_year, last_year, order_year }
 import ../plan
+import ../spotlight
 import ../wording
 import ./batch_bars { BatchBars, stack }
+import ./key { Entry, Key, in_spotlight }
 import ./marks { Series }
 import ./plot { Figure, Plot }
 import ./scale { Axis, Scale }
@@ -19,10 +21,15 @@ pub view DemandChart() {
     title={wording.demand_headline(plan.projected)}
     measure="Boards needed each year, by installation year"
   >
-    <Plot scale={@scale} label="Boards needed">
+    <Plot scale={@scale} label="Year in the demand chart">
       <BatchBars scale={@scale} segments={@segments}/>
       <Series scale={@scale} mark={:sales} start_year={first_year} values={@sales}/>
       <Series scale={@scale} mark={:trend} start_year={order_year} values={@trend}/>
     </Plot>
+    <Key>
+      <Entry mark={:stock} label="Needed" amount={@fleet.demand(spotlight.year)}/>
+      <Entry mark={:sales} label="Sold" amount={in_spotlight(@sales, first_year)}/>
+      <Entry mark={:trend} label="Sales trend" amount={in_spotlight(@trend, order_year)}/>
+    </Key>
   </Figure>
 }

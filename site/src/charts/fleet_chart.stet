@@ -1,6 +1,8 @@
 import ../model/years { first_year, last_year }
 import ../plan
+import ../spotlight
 import ./batch_bars { BatchBars, stack }
+import ./key { Entry, Key }
 import ./plot { Figure, Plot }
 import ./scale { Axis, Scale }
 
@@ -14,8 +16,11 @@ pub view FleetChart() {
     title="The fleet is down to {@fleet.in_service(last_year).with_commas()} by {last_year}"
     measure="Boilers in service, by installation year (oldest at the bottom)"
   >
-    <Plot scale={@scale} label="Boilers in service">
+    <Plot scale={@scale} label="Year in the fleet chart">
       <BatchBars scale={@scale} segments={@segments}/>
     </Plot>
+    <Key>
+      <Entry mark={:stock} label="In service" amount={@fleet.in_service(spotlight.year)}/>
+    </Key>
   </Figure>
 }

@@ -4,7 +4,7 @@
 .refurbished { fill: var(--refurbished) }
 .unmet { fill: var(--unmet) }
 
-.series { pointer-events: none; stroke-width: 1.5 }
+.series, .swatch { flex: none; pointer-events: none; stroke-width: 1.5 }
 
 .sales { fill: var(--foreground) }
 .sales circle { stroke: var(--background); stroke-width: 1 }

@@ -4,16 +4,22 @@ import ./scale { Scale }
 // Each mark's name is its class in marks.css.
 pub type Mark = order | stock | issued | refurbished | unmet | sales | trend
 
-// A bar between two values. `share` is how much of its year's column it fills.
-pub view Bar(scale: Scale, mark: Mark, year: Int, from: Int, to: Int, share: F64 = 0.78) {
-  width = scale.column_width() * share
+// The left and right edges of a bar, as fractions of its column. Arrivals and issues share one.
+table edges(mark: Mark) -> (F64, F64) {
+  :refurbished => (0.1, 0.38)
+  :issued      => (0.38, 0.9)
+  else         => (0.1, 0.9)
+}
+
+pub view Bar(scale: Scale, mark: Mark, year: Int, from: Int, to: Int) {
+  (left, right) = edges(mark)
 
   <rect
     class={mark.name}
     data-year={year}
-    x="{scale.center(year) - width / 2.0}%"
+    x="{scale.left(year) + left * scale.column_width()}%"
     y="{scale.y(to)}%"
-    width="{width}%"
+    width="{(right - left) * scale.column_width()}%"
     height="{scale.height(to - from)}%"
   />
 }
@@ -34,4 +40,15 @@ pub view Series(scale: Scale, mark: Mark, start_year: Int, values: [Int]) {
       <circle data-year={year} cx="{scale.center(year)}%" cy="{scale.y(amount)}%" r="2.8"/>
     }
   </g>
+}
+
+pub view Swatch(mark: Mark) {
+  <svg class="swatch {mark.name}" width="14" height="10" aria-hidden="true">
+    if mark is :sales | :trend {
+      <line x2="14" y1="5" y2="5"/>
+      <circle cx="7" cy="5" r="2.8"/>
+    } else {
+      <rect x="2" width="10" height="10"/>
+    }
+  </svg>
 }

@@ -2,7 +2,7 @@ figure { display: flex; flex-direction: column; gap: 0.4rem; margin: 0; padding-
 figcaption { color: inherit }
 
 /* The axes' labels are drawn in this margin. */
-.plot { height: 12.5rem; margin: 1.1rem 0.5rem 1.5rem 3.1rem }
+.plot { height: 11.5rem; touch-action: pan-y pinch-zoom; user-select: none; margin: 1.1rem 0.5rem 1.5rem 3.1rem }
 svg { display: block; width: 100%; height: 100%; overflow: visible }
 
 text { fill: var(--muted-foreground); font-size: 0.72rem }
@@ -11,6 +11,7 @@ text { fill: var(--muted-foreground); font-size: 0.72rem }
 
 .gridline { stroke: var(--border); shape-rendering: crispEdges }
 .zero { stroke: var(--muted-foreground) }
+.cursor { fill: var(--foreground); opacity: 0.11 }
 .projected { fill: var(--stock); opacity: 0.07 }
 
 @media (max-width: 28rem) {

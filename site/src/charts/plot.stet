@@ -1,5 +1,6 @@
 // The parts that the three charts share.
 import ../model/years { order_year }
+import ../spotlight
 import ./scale { Scale }
 
 // The stock chart shows the order itself in the column before the first promised year.
@@ -15,15 +16,55 @@ pub view Figure(number: Int, title: Str, measure: Str, children: view()) {
   </figure>
 }
 
+// To the keyboard and to screen readers, a plot is a slider that picks the year.
 pub view Plot(scale: Scale, label: Str, children: view()) {
-  <div class="plot" role="img" aria-label={label}>
+  live has_order_column = scale.first_year == order_column
+  live earliest = if @has_order_column { order_year } else { scale.first_year }
+
+  fn go_to(year: Int) { spotlight.show_year(year.clamp(@earliest, scale.last_year)) }
+
+  fn point(event: PointerEvent) { go_to(scale.year_at(event.x / event.width)) }
+
+  fn press(event: KeyEvent) {
+    if event.alt or event.ctrl or event.meta { return }
+    match event.key {
+      "ArrowLeft" | "ArrowDown" => go_to(spotlight.year - 1)
+      "ArrowRight" | "ArrowUp" => go_to(spotlight.year + 1)
+      "Home" => go_to(@earliest)
+      "End" => go_to(scale.last_year)
+      else => return
+    }
+
+    event.prevent_default()
+  }
+
+  <div
+    class="plot"
+    role="slider"
+    tabindex="0"
+    aria-label={label}
+    aria-valuemin={@earliest}
+    aria-valuemax={scale.last_year}
+    aria-valuenow={max(spotlight.year, @earliest)}
+    on.pointerenter={point(event)}
+    on.pointermove={point(event)}
+    on.keydown={press(event)}
+  >
     <svg aria-hidden="true">
-      if scale.first_year == order_column {
+      if @has_order_column {
         <OrderAndPromisedYears scale={scale}/>
       } else {
         <PastAndPromisedYears scale={scale}/>
       }
       <Gridlines scale={scale}/>
+      if spotlight.year >= @earliest {
+        <rect
+          class="cursor"
+          x="{scale.left(spotlight.year)}%"
+          width="{scale.column_width()}%"
+          height="100%"
+        />
+      }
       children()
     </svg>
   </div>

@@ -26,3 +26,7 @@ pub fn segment(year: Int, batch_year: Int) -> Text {
 pub fn dot(tab: BrowserTab, figure: Int, series: Str, year: Int) -> Int {
   value_at(tab, figure, position(tab, "#figure-{figure} .{series} [data-year='{year}']", "cy"))
 }
+
+pub fn key_of(tab: BrowserTab, figure: Int) -> List<Text> {
+  tab.texts(css("#figure-{figure} .key li"))
+}

@@ -38,6 +38,12 @@ pub fn Scale.center(self, year: Int) -> F64 { @left(year) + @column_width() / 2.
 pub fn Scale.height(self, amount: Int) -> F64 { 100.0 * F64(amount) / F64(@axis.high - @axis.low) }
 pub fn Scale.y(self, value: Int) -> F64 { @height(@axis.high - value) }
 
+// The year whose column is this far across the plot, from 0 to 1, or else the nearest.
+pub fn Scale.year_at(self, fraction: F64) -> Int {
+  column = (fraction * 100.0 / @column_width()).floor()
+  @first_year + column.to_int_clamped(0, @last_year - @first_year)
+}
+
 expect Axis.covering([8313, 20]).ticks() == [0, 2000, 4000, 6000, 8000, 10_000]
 expect Axis.covering([-70, 215]).ticks() == [-100, 0, 100, 200, 300]
 expect Axis.covering([0]).ticks() == [0, 1]

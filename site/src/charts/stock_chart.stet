@@ -2,6 +2,7 @@ import ../model/stock { StockYear }
 import ../model/years { last_year, order_year }
 import ../plan
 import ../wording
+import ./key { Entry, Key, in_spotlight }
 import ./marks { Bar }
 import ./plot { Figure, Plot, order_column }
 import ./scale { Axis, Scale }
@@ -16,12 +17,19 @@ pub view StockChart() {
     title={wording.stock_headline(@outcome)}
     measure="Boards in stock at each year's end, with unmet demand below zero"
   >
-    <Plot scale={@scale} label="Boards in stock">
+    <Plot scale={@scale} label="Year in the stock chart">
       <Bar scale={@scale} mark={:order} year={order_column} from={0} to={@outcome.order}/>
       for i, line in @outcome.years key i {
         <YearBars scale={@scale} year={order_year + i} line={line}/>
       }
     </Plot>
+    <Key>
+      shown = in_spotlight(@outcome.years, order_year)
+      <Entry mark={:refurbished} label="Refurbished" amount={shown?.arrivals}/>
+      <Entry mark={:issued} label="Issued" amount={shown?.issued}/>
+      <Entry mark={:stock} label="Closing stock" amount={shown?.closing}/>
+      <Entry mark={:unmet} label="Unmet" amount={shown?.unmet}/>
+    </Key>
   </Figure>
 }
 
@@ -31,13 +39,6 @@ view YearBars(scale: Scale, year: Int, line: StockYear) {
 
   <Bar scale={scale} mark={:stock} year={year} from={0} to={line.closing}/>
   <Bar scale={scale} mark={:issued} year={year} from={line.closing} to={available}/>
-  <Bar
-    scale={scale}
-    mark={:refurbished}
-    year={year}
-    from={line.opening}
-    to={available}
-    share={0.4}
-  />
+  <Bar scale={scale} mark={:refurbished} year={year} from={line.opening} to={available}/>
   <Bar scale={scale} mark={:unmet} year={year} from={-line.unmet} to={0}/>
 }

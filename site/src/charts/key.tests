@@ -1,0 +1,37 @@
+import test_tabs { css, open_tab }
+import ./reading { key_of }
+
+with test_tabs
+
+test "pointing at a year in one chart gives its figures under all three" {
+  tab = open_tab("/")
+  box = tab.bounding_box("Year in the stock chart")
+
+  // The stock chart has eleven columns, of which 2031 is the sixth.
+  tab.point_at("Year in the stock chart", box.width * 5.9 / 11.0, 10.0)
+  expect tab.texts(css(".key strong")) == ["2031", "2031", "2031"]
+  expect key_of(tab, 1) == ["In service 166,478"]
+  expect key_of(tab, 2) == ["Needed 6,921", "Sold –", "Sales trend 3,097"]
+  expect key_of(tab, 3) == ["Refurbished 1,606", "Issued 6,921", "Closing stock 28,731", "Unmet 0"]
+}
+
+test "the arrow keys move the year, and there's no stock to report before the order" {
+  tab = open_tab("/")
+  expect tab.count(css(".cursor")) == 3
+  tab.press_in("Year in the demand chart", "left")
+  expect key_of(tab, 2) == ["Needed 2,148", "Sold 2,127", "Sales trend –"]
+  expect key_of(tab, 3) == ["Refurbished –", "Issued –", "Closing stock –", "Unmet –"]
+  expect tab.count(css(".cursor")) == 2
+}
+
+test "the year stops at each chart's ends" {
+  tab = open_tab("/")
+  tab.press_in("Year in the stock chart", "left")
+  expect tab.texts(css("#figure-1 .key strong")) == ["2027"]
+  tab.press_in("Year in the fleet chart", "end")
+  tab.press("right")
+  expect key_of(tab, 1) == ["In service 89,195"]
+  tab.press("home")
+  tab.press("left")
+  expect key_of(tab, 1) == ["In service 2,400"]
+}
