@@ -1,5 +1,6 @@
 import ./bulletin/main_points { MainPoints }
 import ./bulletin/masthead { Masthead }
+import ./charts/batch_picker { BatchPicker }
 import ./charts/demand_chart { DemandChart }
 import ./charts/fleet_chart { FleetChart }
 import ./charts/stock_chart { StockChart }
@@ -11,6 +12,7 @@ view Page() {
     <Assumptions/>
     <div class="report">
       <MainPoints/>
+      <BatchPicker/>
       <div class="figures">
         <FleetChart/>
         <DemandChart/>

@@ -1,4 +1,5 @@
 // The sentences that change with the figures.
+import ./model/fleet { Batch }
 import ./model/levers { Lever }
 import ./model/projection { Outcome, Projection }
 import ./model/scenario { Scenario }
@@ -18,6 +19,16 @@ pub fn setting(lever: Lever, scenario: Scenario) -> Text {
     :percent => "{position}%"
     :years => counted(position, "year")
   }
+}
+
+pub fn batch_share(batch: Batch, projection: Projection) -> Text {
+  needed = projection.demand_from(batch)
+  if needed == 0 {
+    return "The {batch.year} boilers need no boards over the ten years."
+  }
+
+  percent = (100.0 * F64(needed) / F64(projection.demand.sum())).to_fixed(1)
+  "The {batch.year} boilers need {boards(needed)} over the ten years, {percent}% of demand."
 }
 
 pub fn demand_headline(projection: Projection) -> Text {

@@ -1,6 +1,7 @@
 // Bars that are stacked by installation year, with the oldest batch at the bottom.
 import ../model/fleet { Batch }
 import ../model/years { PastYear, Year, all_years, first_year, past_year_count }
+import ../spotlight
 import ./scale { Scale }
 
 const bar_share = 0.84
@@ -31,7 +32,10 @@ pub view BatchBars(scale: Scale, segments: [Segment]) {
   width = scale.column_width() * bar_share
 
   for segment in segments key (segment.year, segment.batch_year) {
+    is_chosen = spotlight.batch_year == segment.batch_year
     <rect
+      class.chosen={is_chosen}
+      class.faded={not is_chosen and spotlight.batch_year is not none}
       data-year={segment.year}
       data-batch={segment.batch_year}
       x="{scale.center(segment.year) - width / 2.0}%"
@@ -39,6 +43,7 @@ pub view BatchBars(scale: Scale, segments: [Segment]) {
       width="{width}%"
       height="{scale.height(segment.amount)}%"
       style.--newness="{newness(segment.batch_year)}%"
+      on.click={spotlight.toggle_batch(segment.batch_year)}
     />
   }
 }

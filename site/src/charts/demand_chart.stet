@@ -28,6 +28,10 @@ pub view DemandChart() {
     </Plot>
     <Key>
       <Entry mark={:stock} label="Needed" amount={@fleet.demand(spotlight.year)}/>
+      if spotlight.batch is some(batch) {
+        amount = @fleet.batch_demand(batch, spotlight.year)
+        <Entry mark={:chosen} label="{batch.year} boilers" amount={amount}/>
+      }
       <Entry mark={:sales} label="Sold" amount={in_spotlight(@sales, first_year)}/>
       <Entry mark={:trend} label="Sales trend" amount={in_spotlight(@trend, order_year)}/>
     </Key>

@@ -21,6 +21,10 @@ pub view FleetChart() {
     </Plot>
     <Key>
       <Entry mark={:stock} label="In service" amount={@fleet.in_service(spotlight.year)}/>
+      if spotlight.batch is some(batch) {
+        amount = @fleet.batch_in_service(batch, spotlight.year)
+        <Entry mark={:chosen} label="{batch.year} boilers" amount={amount}/>
+      }
     </Key>
   </Figure>
 }

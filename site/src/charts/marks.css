@@ -2,6 +2,7 @@
 .stock { fill: var(--stock) }
 .issued { fill: color-mix(in oklab, var(--stock) 28%, var(--background)) }
 .refurbished { fill: var(--refurbished) }
+.chosen { fill: var(--chosen) }
 .unmet { fill: var(--unmet) }
 
 .series, .swatch { flex: none; pointer-events: none; stroke-width: 1.5 }

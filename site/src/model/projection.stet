@@ -1,10 +1,11 @@
 // What follows from a scenario. The page draws these figures, and works out none of its own.
+import ./fleet { Batch }
 import ./percent { Count }
 import ./scenario { Scenario }
 import ./sizing { smallest_order }
 import ./stock { StockYear, is_ledger_of, ledger }
 import ./trend { extend_sales }
-import ./years { order_year, promised_year_count }
+import ./years { order_year, promised_year_count, promised_years }
 
 // How one order fares over the promised years.
 pub data Outcome { order: Count, years: List<StockYear> }
@@ -69,6 +70,11 @@ pub fn Projection.outcome_of(self, order: Count) -> Outcome {
   claim is_ledger_of(result.years, order, @demand, @scenario.refurbishment)
 
   Outcome { order, years: ledger(order, @demand, @scenario.refurbishment) }
+}
+
+// The boards that one batch needs over the promised years.
+pub fn Projection.demand_from(self, batch: Batch) -> Count {
+  promised_years.sum(year => @scenario.fleet.batch_demand(batch, year))
 }
 
 // The promised year with the most demand, or the earliest if several tie, and that demand.
