@@ -5,6 +5,7 @@ import ./charts/demand_chart { DemandChart }
 import ./charts/fleet_chart { FleetChart }
 import ./charts/stock_chart { StockChart }
 import ./controls/assumptions { Assumptions }
+import ./controls/order_panel { OrderPanel }
 
 view Page() {
   <Masthead/>
@@ -17,6 +18,7 @@ view Page() {
         <FleetChart/>
         <DemandChart/>
         <StockChart/>
+        <OrderPanel/>
       </div>
     </div>
   </main>

@@ -1,0 +1,56 @@
+import test_tabs { BrowserTab, css, open_tab }
+import ../charts/reading { bar, key_of }
+
+with test_tabs
+
+// The repairs that are unmet, and the boards that are left over.
+fn verdict(tab: BrowserTab) -> List<Text> { tab.texts(css("#order dd")) }
+
+fn enter_order(tab: BrowserTab, text: Str) {
+  tab.type("Boards to order", text)
+  tab.press("enter")
+}
+
+test "ordering on past sales shows the shortage apart from the stock" {
+  tab = open_tab("/")
+  expect tab.texts(css("#order b")) == ["47,373", "24,186"]
+  tab.click("Past sales, extended")
+  expect verdict(tab) == ["29,364", "0"]
+  expect tab.is_visible("Figure 3: Stock runs short in 2032")
+  expect bar(tab, 3, ".order[data-year]") == (0, 24_186)
+  expect bar(tab, 3, ".unmet[data-year='2033']") == (-6203, 0)
+  expect bar(tab, 3, ".stock[data-year='2033']") == (0, 0)
+  tab.press_in("Year in the stock chart", "end")
+  expect key_of(tab, 3) == ["Refurbished 45", "Issued 45", "Closing stock 0", "Unmet 7,299"]
+}
+
+test "one board fewer than suggested falls short, and any more are left over" {
+  tab = open_tab("/")
+  expect verdict(tab) == ["0", "0"]
+  enter_order(tab, "47372")
+  expect verdict(tab) == ["1", "0"] and tab.is_checked("My own figure")
+  tab.type("Size of the order", "50000")
+  expect verdict(tab) == ["0", "2,627"] and tab.value("Boards to order") == "50000"
+  expect tab.is_visible("Figure 3: Stock lasts through 2036, with 2,627 to spare")
+}
+
+test "the planner's own figure stays fixed, while the suggested one follows the assumptions" {
+  tab = open_tab("/")
+  tab.click("My own figure")
+  tab.type("Failed boards sent back", "0")
+  expect tab.value("Boards to order") == "47373" and verdict(tab) == ["15,559", "0"]
+  tab.click("The suggested order")
+  expect tab.value("Boards to order") == "62932" and verdict(tab) == ["0", "0"]
+}
+
+test "an order can be typed with commas, as the page prints it, and past the slider's end" {
+  tab = open_tab("/")
+  enter_order(tab, "150,000")
+  expect verdict(tab) == ["0", "102,627"]
+}
+
+test "an entry that isn't a number of boards changes nothing" {
+  tab = open_tab("/")
+  enter_order(tab, each("", "-5", "lots", "12.5", "1000000000"))
+  expect verdict(tab) == ["0", "0"] and tab.is_checked("The suggested order")
+}
