@@ -1,7 +1,7 @@
-// The scenario that the planner is working on.
+// The scenario that the planner is working on, and the one that she has pinned.
 import ./model/levers { Lever }
 import ./model/projection { Projection }
-import ./model/scenario { OrderChoice, principal }
+import ./model/scenario { OrderChoice, Scenario, principal }
 
 pub var current = principal
 pub live projected = Projection(@current)
@@ -9,3 +9,15 @@ pub live projected = Projection(@current)
 pub fn move_lever(lever: Lever, position: Int) { @current = lever.moved(@current, position) }
 
 pub fn choose_order(order: OrderChoice) { @current.order = order }
+
+var pinned_scenario: Scenario? = none
+pub live pinned = @pinned_scenario.map(it => Projection(it))
+pub live is_pinned = @pinned_scenario == @current
+
+pub fn pin() { @pinned_scenario = @current }
+pub fn unpin() { @pinned_scenario = none }
+
+pub fn swap_with_pinned() {
+  other = @pinned_scenario else return
+  (@current, @pinned_scenario) = (other, some(@current))
+}

@@ -43,4 +43,12 @@ pub fn stock_headline(outcome: Outcome) -> Text {
   "Stock lasts through {last_year}, with {spare} to spare"
 }
 
+// Finishes a sentence about an order.
+pub fn fate(outcome: Outcome) -> Text {
+  match outcome.first_short_year() {
+    some(year) => "runs short in {year}, and leaves {repairs(outcome.unmet())} unmet"
+    none => "lasts, and leaves {boards(outcome.left_over())} over"
+  }
+}
+
 expect boards(1) == "1 board" and repairs(1200) == "1,200 repairs"

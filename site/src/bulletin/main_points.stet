@@ -1,7 +1,6 @@
-import ../model/projection { Outcome }
 import ../model/years { last_year }
 import ../plan
-import ../wording { boards, repairs }
+import ../wording { boards, fate, repairs }
 
 pub view MainPoints() {
   live projected = plan.projected
@@ -24,13 +23,7 @@ pub view MainPoints() {
     <div>
       <dt>"Extending past sales would order"</dt>
       <dd>{boards(@projected.trend_order)}</dd>
-      <dd>{fate(@on_trend)}</dd>
+      <dd>"That {fate(@on_trend)}."</dd>
     </div>
   </dl>
-}
-
-fn fate(outcome: Outcome) -> Text {
-  year = outcome.first_short_year()
-    else return "That lasts, and leaves {boards(outcome.left_over())} over."
-  "That runs short in {year}, and leaves {repairs(outcome.unmet())} unmet."
 }

@@ -1,4 +1,4 @@
-import ../model/years { first_year, last_year, order_year }
+import ../model/years { all_years, first_year, last_year, order_year }
 import ../plan
 import ../spotlight
 import ../wording
@@ -12,8 +12,9 @@ pub view DemandChart() {
   live fleet = plan.current.fleet
   live sales = plan.current.sales.map(sold => Int(sold))
   live trend = plan.projected.trend
+  live pinned = plan.pinned.map(it => all_years.map(year => it.scenario.fleet.demand(year))) else []
   live segments = stack(@fleet.batches, (batch, year) => @fleet.batch_demand(batch, year))
-  live axis = Axis.covering(@segments.map(it => it.top) + @sales + @trend)
+  live axis = Axis.covering(@segments.map(it => it.top) + @sales + @trend + @pinned)
   live scale = Scale { first_year, last_year, axis: @axis }
 
   <Figure
@@ -25,6 +26,7 @@ pub view DemandChart() {
       <BatchBars scale={@scale} segments={@segments}/>
       <Series scale={@scale} mark={:sales} start_year={first_year} values={@sales}/>
       <Series scale={@scale} mark={:trend} start_year={order_year} values={@trend}/>
+      <Series scale={@scale} mark={:pinned} start_year={first_year} values={@pinned}/>
     </Plot>
     <Key>
       <Entry mark={:stock} label="Needed" amount={@fleet.demand(spotlight.year)}/>
@@ -34,6 +36,9 @@ pub view DemandChart() {
       }
       <Entry mark={:sales} label="Sold" amount={in_spotlight(@sales, first_year)}/>
       <Entry mark={:trend} label="Sales trend" amount={in_spotlight(@trend, order_year)}/>
+      if in_spotlight(@pinned, first_year) is some(amount) {
+        <Entry mark={:pinned} label="Pinned" amount={amount}/>
+      }
     </Key>
   </Figure>
 }

@@ -10,3 +10,5 @@
 .sales { fill: var(--foreground) }
 .sales circle { stroke: var(--background); stroke-width: 1 }
 .trend { fill: var(--background); stroke: var(--foreground) }
+.pinned { fill: var(--pinned); stroke: var(--pinned); stroke-width: 2 }
+.pinned circle { stroke: var(--background); stroke-width: 0.8 }

@@ -1,16 +1,19 @@
+import ../model/projection { Outcome }
 import ../model/stock { StockYear }
 import ../model/years { last_year, order_year }
 import ../plan
 import ../wording
 import ./key { Entry, Key, in_spotlight }
-import ./marks { Bar }
+import ./marks { Bar, Series }
 import ./plot { Figure, Plot, order_column }
 import ./scale { Axis, Scale }
 
 pub view StockChart() {
   live outcome = plan.projected.outcome
   live extremes = @outcome.years.flat_map(line => [line.opening + line.arrivals, -line.unmet])
-  live scale = Scale { first_year: order_column, last_year, axis: Axis.covering(@extremes) }
+  live pinned = plan.pinned.map(it => levels(it.outcome)) else []
+  live axis = Axis.covering(@extremes + @pinned)
+  live scale = Scale { first_year: order_column, last_year, axis: @axis }
 
   <Figure
     number={3}
@@ -22,6 +25,7 @@ pub view StockChart() {
       for i, line in @outcome.years key i {
         <YearBars scale={@scale} year={order_year + i} line={line}/>
       }
+      <Series scale={@scale} mark={:pinned} start_year={order_column} values={@pinned}/>
     </Plot>
     <Key>
       shown = in_spotlight(@outcome.years, order_year)
@@ -29,8 +33,18 @@ pub view StockChart() {
       <Entry mark={:issued} label="Issued" amount={shown?.issued}/>
       <Entry mark={:stock} label="Closing stock" amount={shown?.closing}/>
       <Entry mark={:unmet} label="Unmet" amount={shown?.unmet}/>
+      if plan.pinned is some(other) {
+        line = in_spotlight(other.outcome.years, order_year)
+        <Entry mark={:pinned} label="Pinned stock" amount={line?.closing}/>
+        <Entry mark={:pinned} label="Pinned unmet" amount={line?.unmet}/>
+      }
     </Key>
   </Figure>
+}
+
+// A year never has both closing stock and unmet demand, so one line can show the two.
+fn levels(outcome: Outcome) -> List<Int> {
+  [Int(outcome.order)] + outcome.years.map(line => line.closing - line.unmet)
 }
 
 // Arrivals climb from last year's level, and issues come down from there to this year's.

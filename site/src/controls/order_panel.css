@@ -10,4 +10,5 @@ dl { display: grid; grid-template-columns: 1fr 1fr; gap: 1rem; margin: 0 }
 dt { color: inherit; font-size: 0.85rem; font-weight: 700 }
 dd { margin: 0 }
 dt + dd { font: 700 1.75rem/1.15 var(--font-heading); font-variant-numeric: lining-nums tabular-nums }
+dd + dd { color: var(--pinned); font-size: 0.82rem; font-weight: 700 }
 .short { color: var(--unmet) }

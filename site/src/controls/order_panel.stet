@@ -2,6 +2,7 @@ import ../charts/scale { Axis }
 import ../model/scenario { OrderChoice, OwnOrder }
 import ../model/years { last_year }
 import ../plan
+import ./pin { Pin }
 
 pub view OrderPanel() {
   live projected = plan.projected
@@ -38,6 +39,7 @@ pub view OrderPanel() {
       on.input={plan.choose_order(:own(value))}
     />
     <Verdict/>
+    <Pin/>
   </section>
 }
 
@@ -55,15 +57,18 @@ view Choice(choice: OrderChoice, label: Str) {
 
 view Verdict() {
   outcome = plan.projected.outcome
+  pinned = plan.pinned?.outcome
 
   <dl>
     <div class.short={outcome.unmet() > 0}>
       <dt>"Repairs unmet"</dt>
       <dd>{outcome.unmet().with_commas()}</dd>
+      if pinned is some(other) { <dd>"Pinned: {other.unmet().with_commas()}"</dd> }
     </div>
     <div>
       <dt>"Left over after {last_year}"</dt>
       <dd>{outcome.left_over().with_commas()}</dd>
+      if pinned is some(other) { <dd>"Pinned: {other.left_over().with_commas()}"</dd> }
     </div>
   </dl>
 }
