@@ -26,9 +26,15 @@ h3 { font: 700 1rem/1.3 var(--font-sans); letter-spacing: 0 }
 
 main { padding: 0 var(--page-margin) 4rem }
 
-.report { display: grid; grid-template-columns: minmax(0, 1fr); gap: 1.5rem; align-content: start }
+.report { display: grid; grid-template-columns: minmax(0, 1fr); gap: 1.5rem; align-content: start; counter-reset: section }
 .report > section { display: grid; grid-template-columns: minmax(0, 1fr); gap: 0.75rem }
 .report > section:has(> h2) { margin-top: 1.25rem; padding-top: 0.9rem; border-top: 3px solid var(--foreground) }
+
+.report h2 { counter-increment: section }
+.report h2::before { content: counter(section) ". " }
+.report h2 + p { max-width: 48rem }
+.report table { font-variant-numeric: tabular-nums }
+.report thead th { border-bottom: 1px solid var(--foreground); color: var(--foreground); font-weight: 700 }
 
 .figures { display: grid; grid-template-columns: minmax(0, 1fr); gap: 1.5rem 2rem }
 

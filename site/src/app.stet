@@ -1,3 +1,4 @@
+import ./bulletin/comparison { Comparison }
 import ./bulletin/main_points { MainPoints }
 import ./bulletin/masthead { Masthead }
 import ./charts/batch_picker { BatchPicker }
@@ -20,6 +21,7 @@ view Page() {
         <StockChart/>
         <OrderPanel/>
       </div>
+      <Comparison/>
     </div>
   </main>
 }

@@ -1,0 +1,94 @@
+import fields
+import extra/data_table
+import ../model/levers { Lever }
+import ../model/projection { Projection }
+import ../plan
+import ../wording
+import ./tables { OutcomeCell, figure_column, heading_column }
+
+pub data Difference { measure: Text, pinned: Text, current: Text, change: Text = "" }
+pub Difference is fields.Fields
+
+pub data Bet { name: Text, order: Int }
+pub Bet is fields.Fields
+
+pub view Comparison() {
+  <section id="comparison">
+    <h2>"Against the pinned scenario"</h2>
+    if plan.pinned is some(pinned) {
+      <p>
+        "The order is placed before anyone knows which assumptions are right, so each order is tried on both."
+      </p>
+      <Bets pinned={pinned}/>
+      <Differences pinned={pinned}/>
+    } else {
+      <p>
+        "Nothing is pinned yet. Press “Pin this scenario” above, and then change something to compare shortages and leftovers here."
+      </p>
+    }
+  </section>
+}
+
+view Bets(pinned: Projection) {
+  live bets: List<Bet> = [
+    Bet { name: "Pinned", order: pinned.outcome.order },
+    Bet { name: "Current", order: plan.projected.outcome.order },
+  ]
+  live columns = [
+    heading_column("name", "Order"),
+    figure_column("pinned", "On pinned assumptions", has_data: false),
+    figure_column("current", "On current assumptions", has_data: false),
+  ]
+  live table = data_table.table(@bets, bet => bet.name, @columns)
+
+  <data_table.Table table={@table} label="Each order on both sets of assumptions" id="bets">
+    view cell(bet, field) {
+      match field {
+        "pinned" => <OutcomeCell outcome={pinned.outcome_of(bet.order)}/>
+        "current" => <OutcomeCell outcome={plan.projected.outcome_of(bet.order)}/>
+        else => "{bet.name} order: {wording.boards(bet.order)}"
+      }
+    }
+  </data_table.Table>
+}
+
+view Differences(pinned: Projection) {
+  live columns = [
+    heading_column("measure", "Measure"),
+    figure_column("pinned", "Pinned"),
+    figure_column("current", "Current"),
+    figure_column("change", "Change"),
+  ]
+  live table = data_table.table(differences(pinned, plan.projected), row => row.measure, @columns)
+
+  <data_table.Table table={@table} label="The two scenarios" id="differences" cards={false}/>
+}
+
+// The results come first, and then whichever inputs differ.
+fn differences(pinned: Projection, current: Projection) -> List<Difference> {
+  var rows: List<Difference> = [
+    difference("Boards needed", pinned.demand.sum(), current.demand.sum()),
+    difference("Suggested order", pinned.suggested_order, current.suggested_order),
+    difference("Your order", pinned.outcome.order, current.outcome.order),
+    difference("Repairs unmet", pinned.outcome.unmet(), current.outcome.unmet()),
+    difference("Boards left over", pinned.outcome.left_over(), current.outcome.left_over()),
+  ]
+  for lever in Lever.all {
+    (was, now) = (wording.setting(lever, pinned.scenario), wording.setting(lever, current.scenario))
+    if was != now {
+      rows.push(Difference { measure: lever.label, pinned: was, current: now })
+    }
+  }
+
+  rows
+}
+
+fn difference(measure: Str, pinned: Int, current: Int) -> Difference {
+  sign = if current > pinned { "+" } else if current < pinned { "−" } else { "" }
+  Difference {
+    measure,
+    pinned: pinned.with_commas(),
+    current: current.with_commas(),
+    change: "{sign}{(current - pinned).abs().with_commas()}",
+  }
+}

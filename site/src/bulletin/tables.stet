@@ -1,0 +1,25 @@
+// What the bulletin's tables share. Their rows have an order that means something, so none sorts.
+import extra/data_table { Column }
+import ../model/projection { Outcome }
+
+pub fn heading_column(field: Str, label: Str) -> Column {
+  data_table.column(field, label, sortable: false, cell_class: "wrap")
+}
+
+pub fn figure_column(field: Str, label: Str, has_data: Bool = true) -> Column {
+  data_table.column(field, label, sortable: false, numeric: true, has_data: has_data)
+}
+
+// An order can run short and still leave boards over, if refurbished ones arrive too late.
+pub view OutcomeCell(outcome: Outcome) {
+  left_over = "{outcome.left_over().with_commas()} left over"
+
+  <span>
+    if outcome.first_short_year() is some(year) {
+      <strong class="danger">"{outcome.unmet().with_commas()} unmet from {year}"</strong>
+      if outcome.left_over() > 0 { ", and {left_over}" }
+    } else {
+      {left_over}
+    }
+  </span>
+}
