@@ -1,4 +1,5 @@
 import ./bulletin/comparison { Comparison }
+import ./bulletin/ledger_table { LedgerTable }
 import ./bulletin/main_points { MainPoints }
 import ./bulletin/masthead { Masthead }
 import ./charts/batch_picker { BatchPicker }
@@ -22,6 +23,7 @@ view Page() {
         <OrderPanel/>
       </div>
       <Comparison/>
+      <LedgerTable/>
     </div>
   </main>
 }

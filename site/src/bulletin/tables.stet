@@ -10,6 +10,11 @@ pub fn figure_column(field: Str, label: Str, has_data: Bool = true) -> Column {
   data_table.column(field, label, sortable: false, numeric: true, has_data: has_data)
 }
 
+// A data table gives a number's cell as bare digits.
+pub fn with_commas(digits: Str) -> Text {
+  digits.to_int()?.with_commas() else panic("the column holds numbers")
+}
+
 // An order can run short and still leave boards over, if refurbished ones arrive too late.
 pub view OutcomeCell(outcome: Outcome) {
   left_over = "{outcome.left_over().with_commas()} left over"
