@@ -2,6 +2,7 @@ import ./bulletin/comparison { Comparison }
 import ./bulletin/ledger_table { LedgerTable }
 import ./bulletin/main_points { MainPoints }
 import ./bulletin/masthead { Masthead }
+import ./bulletin/variants { Variants }
 import ./charts/batch_picker { BatchPicker }
 import ./charts/demand_chart { DemandChart }
 import ./charts/fleet_chart { FleetChart }
@@ -23,6 +24,7 @@ view Page() {
         <OrderPanel/>
       </div>
       <Comparison/>
+      <Variants/>
       <LedgerTable/>
     </div>
   </main>

@@ -1,0 +1,57 @@
+import fields
+import extra/data_table
+import ../model/levers { Lever }
+import ../model/projection { Projection }
+import ../model/scenario { Scenario }
+import ../plan
+import ../wording
+import ./tables { OutcomeCell, figure_column, heading_column }
+
+pub table Variant    | label: Str                         | lever: Lever  | shift: Int {
+  earlier_wear       | "Wear sets in sooner"              | :wear_age     | -2
+  later_wear         | "Wear sets in later"               | :wear_age     | 2
+  more_failures      | "More worn boards fail"            | :worn_rate    | 20
+  fewer_failures     | "Fewer worn boards fail"           | :worn_rate    | -20
+  longer_lives       | "Boilers are kept longer"          | :median_life  | 2
+  shorter_lives      | "Boilers are retired sooner"       | :median_life  | -2
+  less_refurbishment | "Fewer returns can be refurbished" | :success_rate | -20
+  more_refurbishment | "More returns can be refurbished"  | :success_rate | 20
+}
+
+// A variant moves its lever only as far as the slider goes.
+fn Variant.applied_to(self, scenario: Scenario) -> Scenario {
+  position = @lever.position(scenario) + @shift
+  @lever.moved(scenario, position.clamp(@lever.least, @lever.most))
+}
+
+pub data VariantRow { variant: Variant }
+pub VariantRow is fields.Fields
+
+pub view Variants() {
+  live order = plan.projected.outcome.order
+  live possible = Variant.all.filter(it => it.applied_to(plan.current) != plan.current)
+  live rows = @possible.map(variant => VariantRow { variant })
+  live columns = [
+    heading_column("variant", "Variant"),
+    figure_column("suggested", "Suggested order", has_data: false),
+    figure_column("outcome", "With your order", has_data: false),
+  ]
+  live table = data_table.table(@rows, row => row.variant.name, @columns)
+
+  <section id="variants">
+    <h2>"If one assumption is wrong"</h2>
+    <p>
+      "Each variant changes one assumption, while your order stays at {wording.boards(@order)}."
+    </p>
+    <data_table.Table table={@table} label="Variant projections">
+      view cell(row, field) {
+        varied = row.variant.applied_to(plan.current)
+        match field {
+          "suggested" => "{Projection(varied).suggested_order.with_commas()}"
+          "outcome" => <OutcomeCell outcome={Projection(varied).outcome_of(@order)}/>
+          else => "{row.variant.label} ({wording.setting(row.variant.lever, varied)})"
+        }
+      }
+    </data_table.Table>
+  </section>
+}

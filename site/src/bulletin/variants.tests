@@ -1,0 +1,31 @@
+import test_tabs { open_tab }
+import ./rows { rows_of }
+
+with test_tabs
+
+test "each variant is sized afresh, and tried with the order as it stands" {
+  expect rows_of(open_tab("/"), "#variants") == [
+    "Wear sets in sooner (7 years) | 66,595 | 23,717 unmet from 2033",
+    "Wear sets in later (11 years) | 30,618 | 16,755 left over",
+    "More worn boards fail (11.0%) | 57,059 | 10,647 unmet from 2035",
+    "Fewer worn boards fail (7.0%) | 37,690 | 9,683 left over",
+    "Boilers are kept longer (16 years) | 59,024 | 12,968 unmet from 2035",
+    "Boilers are retired sooner (12 years) | 34,444 | 12,929 left over",
+    "Fewer returns can be refurbished (20%) | 55,155 | 7,999 unmet from 2035",
+    "More returns can be refurbished (60%) | 39,591 | 7,782 left over",
+  ]
+}
+
+test "a variant stops at the end of its slider, and is left out if it can't move at all" {
+  tab = open_tab("/")
+  tab.type("Wear sets in after", "3")
+  expect rows_of(tab, "#variants")[0].starts_with("Wear sets in sooner (2 years)")
+  tab.type("Wear sets in after", "2")
+  expect rows_of(tab, "#variants")[0].starts_with("Wear sets in later (4 years)")
+}
+
+test "the variants try the planner's own order, if she has one" {
+  tab = open_tab("/")
+  tab.type("Size of the order", "70000")
+  expect rows_of(tab, "#variants")[0].ends_with("| 3,405 left over")
+}
