@@ -2,6 +2,7 @@ import ./bulletin/comparison { Comparison }
 import ./bulletin/ledger_table { LedgerTable }
 import ./bulletin/main_points { MainPoints }
 import ./bulletin/masthead { Masthead }
+import ./bulletin/source_data { SourceData }
 import ./bulletin/variants { Variants }
 import ./charts/batch_picker { BatchPicker }
 import ./charts/demand_chart { DemandChart }
@@ -26,6 +27,7 @@ view Page() {
       <Comparison/>
       <Variants/>
       <LedgerTable/>
+      <SourceData/>
     </div>
   </main>
 }

@@ -1,7 +1,9 @@
 // The scenario that the planner is working on, and the one that she has pinned.
+import ./model/fleet { YearlyFigure }
 import ./model/levers { Lever }
 import ./model/projection { Projection }
 import ./model/scenario { OrderChoice, Scenario, principal }
+import ./model/years { PastYear }
 
 pub var current = principal
 pub live projected = Projection(@current)
@@ -9,6 +11,10 @@ pub live projected = Projection(@current)
 pub fn move_lever(lever: Lever, position: Int) { @current = lever.moved(@current, position) }
 
 pub fn choose_order(order: OrderChoice) { @current.order = order }
+
+pub fn record_year(year: PastYear, installed: YearlyFigure, sold: YearlyFigure) {
+  @current.record_year(year, installed, sold)
+}
 
 var pinned_scenario: Scenario? = none
 pub live pinned = @pinned_scenario.map(it => Projection(it))

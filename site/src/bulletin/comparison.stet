@@ -2,6 +2,7 @@ import fields
 import extra/data_table
 import ../model/levers { Lever }
 import ../model/projection { Projection }
+import ../model/scenario { Scenario }
 import ../plan
 import ../wording
 import ./tables { OutcomeCell, figure_column, heading_column }
@@ -59,25 +60,37 @@ view Differences(pinned: Projection) {
     figure_column("current", "Current"),
     figure_column("change", "Change"),
   ]
-  live table = data_table.table(differences(pinned, plan.projected), row => row.measure, @columns)
+  live rows = results(pinned, plan.projected) + changed_inputs(pinned.scenario, plan.current)
+  live table = data_table.table(@rows, row => row.measure, @columns)
 
   <data_table.Table table={@table} label="The two scenarios" id="differences" cards={false}/>
 }
 
-// The results come first, and then whichever inputs differ.
-fn differences(pinned: Projection, current: Projection) -> List<Difference> {
-  var rows: List<Difference> = [
+fn results(pinned: Projection, current: Projection) -> List<Difference> {
+  [
     difference("Boards needed", pinned.demand.sum(), current.demand.sum()),
     difference("Suggested order", pinned.suggested_order, current.suggested_order),
     difference("Your order", pinned.outcome.order, current.outcome.order),
     difference("Repairs unmet", pinned.outcome.unmet(), current.outcome.unmet()),
     difference("Boards left over", pinned.outcome.left_over(), current.outcome.left_over()),
   ]
+}
+
+fn changed_inputs(pinned: Scenario, current: Scenario) -> List<Difference> {
+  var rows = List<Difference>()
   for lever in Lever.all {
-    (was, now) = (wording.setting(lever, pinned.scenario), wording.setting(lever, current.scenario))
+    (was, now) = (wording.setting(lever, pinned), wording.setting(lever, current))
     if was != now {
       rows.push(Difference { measure: lever.label, pinned: was, current: now })
     }
+  }
+
+  if pinned.fleet.batches != current.fleet.batches {
+    rows.push(difference("Boilers installed", pinned.fleet.installed(), current.fleet.installed()))
+  }
+
+  if pinned.sales != current.sales {
+    rows.push(difference("Boards sold", pinned.sales.sum(), current.sales.sum()))
   }
 
   rows

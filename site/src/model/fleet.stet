@@ -33,6 +33,8 @@ pub fn Fleet.batch_demand(self, batch: Batch, year: Year) -> Count {
   nearest_share(@batch_in_service(batch, year), @failures.rate_at(year - batch.year))
 }
 
+pub fn Fleet.installed(self) -> Count { @batches.sum(batch => batch.installed) }
+
 pub fn Fleet.in_service(self, year: Year) -> Count {
   @batches.sum(batch => @batch_in_service(batch, year))
 }

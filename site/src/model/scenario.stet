@@ -2,7 +2,7 @@
 import ./curves { Failures }
 import ./fleet { Batch, Fleet, YearlyFigure }
 import ./stock { Refurbishment }
-import ./years { first_year, past_year_count }
+import ./years { PastYear, first_year, past_year_count }
 
 // The limit is above what the largest fleet would need if every board failed every year.
 pub type OwnOrder = Int
@@ -21,6 +21,16 @@ pub data Scenario {
   where sales.size == past_year_count
     and fleet.batches.size == past_year_count
     and every i in 0..past_year_count { fleet.batches[i].year == first_year + i }
+
+pub fn Scenario.record_year(
+  edit self,
+  year: PastYear,
+  installed: YearlyFigure,
+  sold: YearlyFigure,
+) {
+  @fleet.batches[year - first_year].installed = installed
+  @sales[year - first_year] = sold
+}
 
 // These figures are invented. Installations peak in 2019, so the largest batches are about to wear.
 const installations: List<YearlyFigure> = [

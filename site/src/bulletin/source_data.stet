@@ -1,0 +1,69 @@
+import fields
+import extra/data_table
+import extra/data_table/grid
+import ../model/fleet { YearlyFigure }
+import ../model/scenario { Scenario }
+import ../model/years { PastYear }
+import ../plan
+import ../wording
+import ./tables { figure_column, with_commas }
+
+pub data PastRow { year: PastYear, installed: YearlyFigure, sold: YearlyFigure, modeled: Int }
+pub PastRow is fields.Fields
+
+pub view SourceData() {
+  live rows = past_rows(plan.current)
+  live columns = [
+    data_table.column("year", "Year", sortable: false, width: 60),
+    figure_column("installed", "Installed"),
+    figure_column("sold", "Boards sold"),
+    figure_column("modeled", "Modeled"),
+  ]
+  live table = data_table.table(@rows, row => "{row.year}", @columns, is_paged: false)
+  live cursor = grid.cursor(
+    @table,
+    can_edit: (_, field) => field is "installed" | "sold",
+    on.edit: for change in value { save(change.after) },
+  )
+
+  <section id="source">
+    <h2>"Source data"</h2>
+    <div class="columns">
+      <div class="stack">
+        <p>
+          "The boilers installed and the boards sold are invented. To use your own figures, "
+          "double-click a cell and type, or paste from a spreadsheet."
+        </p>
+        <p id="fit">
+          "Over these years, the model needs {wording.boards(@rows.sum(row => row.modeled))}, "
+          "against {@rows.sum(row => row.sold).with_commas()} sold."
+        </p>
+        <p>
+          "If the two are far apart, the assumptions don’t fit the past. A close fit says little "
+          "about the future, though, while few boards have had time to wear."
+        </p>
+      </div>
+      <div>
+        <grid.Grid table={@table} cursor={@cursor} label="Source data" style.max-height="48rem">
+          view cell(row, field) {
+            match field {
+              "year" => <strong>{row.year}</strong>
+              "modeled" => <span class="muted">{row.modeled.with_commas()}</span>
+              else => "{with_commas(@table.cell_text(row, field))}"
+            }
+          }
+        </grid.Grid>
+      </div>
+    </div>
+  </section>
+}
+
+fn past_rows(scenario: Scenario) -> List<PastRow> {
+  List.filled_by(scenario.sales.size, i => {
+    batch = scenario.fleet.batches[i]
+    modeled = scenario.fleet.demand(batch.year)
+    PastRow { year: batch.year, installed: batch.installed, sold: scenario.sales[i], modeled }
+  })
+}
+
+fn save(row: PastRow) { plan.record_year(row.year, row.installed, row.sold) }

@@ -1,0 +1,61 @@
+import test_tabs { BrowserTab, css, open_tab }
+import ./rows { rows_of }
+
+with test_tabs
+
+fn cell(text: Str) -> Text { css("#source td", text: text) }
+
+fn retype(tab: BrowserTab, was: Str, now: Str) {
+  tab.double_click(cell(was))
+  tab.type(css("#source input"), now)
+  tab.press("enter")
+}
+
+test "past sales are listed beside what the model would have needed" {
+  tab = open_tab("/")
+  expect tab.texts(css("#source td .muted")).last() == "2,148"
+  expect tab.texts(css("#fit"))
+    == ["Over these years, the model needs 12,682 boards, against 12,685 sold."]
+}
+
+test "an edited installation changes the order, and not the pinned scenario" {
+  tab = open_tab("/")
+  tab.click("Pin this scenario")
+  retype(tab, "41,200", "60000")
+  expect tab.texts(css("#suggested-order")) == ["51,310 boards"]
+  expect tab.is_visible("60,000 installed in 2019")
+  expect rows_of(tab, "#differences").last() == "Boilers installed | 249,500 | 268,300 | +18,800"
+}
+
+test "clicking a cell doesn't scroll the grid from under the pointer" {
+  tab = open_tab("/")
+  tab.hover(cell("3,600"))
+  before = tab.bounding_box(cell("3,600")).y
+  tab.click(cell("3,600"))
+  expect tab.bounding_box(cell("3,600")).y == before
+}
+
+test "edited sales change the trend's order alone" {
+  tab = open_tab("/")
+  retype(tab, "2,127", "9000")
+  points = tab.texts(css("#main-points dd"))
+  expect points[0] == "47,373 boards"
+  expect points[4..] == ["113,312 boards", "That lasts, and leaves 65,939 boards over."]
+}
+
+test "a figure that's out of range is refused" {
+  set_time_limit(3m)
+  tab = open_tab("/")
+  retype(tab, "41,200", each("-1", "5000001", "many", ""))
+  expect tab.texts(css("#suggested-order")) == ["47,373 boards"]
+}
+
+test "with no boilers at all, the page says that nothing is needed" {
+  tab = open_tab("/")
+  tab.click("2,400 installed in 2012")
+  tab.click(cell("2,400"))
+  tab.paste(css("#source [role='grid']"), "0\t0\n".repeat(15))
+  expect tab.texts(css("#suggested-order")) == ["0 boards"]
+  expect tab.is_visible("Figure 2: No more boards are needed")
+  expect tab.is_visible("The 2012 boilers need no boards over the ten years.")
+}
