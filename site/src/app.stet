@@ -1,3 +1,4 @@
+import widgets/toasts
 import ./bulletin/comparison { Comparison }
 import ./bulletin/ledger_table { LedgerTable }
 import ./bulletin/main_points { MainPoints }
@@ -30,4 +31,5 @@ view Page() {
       <SourceData/>
     </div>
   </main>
+  <toasts.ToastList/>
 }

@@ -17,7 +17,10 @@ pub view Assumptions() {
       <span>"Suggested: {plan.projected.suggested_order.with_commas()}"</span>
     </button>
     <div class="levers">
-      <header><h2>"Assumptions"</h2></header>
+      <header>
+        <h2>"Assumptions"</h2>
+        <button class="small" disabled={plan.is_untouched} on.click={plan.reset()}>"Reset"</button>
+      </header>
       <Failures/>
       <Retirement/>
       <Refurbishment/>

@@ -1,4 +1,5 @@
 // Everything that the planner can change.
+import json { Json }
 import ./curves { Failures }
 import ./fleet { Batch, Fleet, YearlyFigure }
 import ./stock { Refurbishment }
@@ -21,6 +22,8 @@ pub data Scenario {
   where sales.size == past_year_count
     and fleet.batches.size == past_year_count
     and every i in 0..past_year_count { fleet.batches[i].year == first_year + i }
+
+pub Scenario is Json
 
 pub fn Scenario.record_year(
   edit self,

@@ -1,0 +1,68 @@
+import test_tabs { css, open_tab }
+import ./charts/reading { dot }
+
+with test_tabs
+
+const wear = "Wear sets in after"
+
+test "both scenarios outlast a reload" {
+  tab = open_tab("/")
+  tab.click("Pin this scenario")
+  tab.type(wear, "7")
+  tab.type("Size of the order", "51000")
+  tab.reload()
+  expect tab.value(wear) == "7" and tab.value("Boards to order") == "51000"
+  expect dot(tab, 2, "pinned", 2034) == 8313
+}
+
+test "two tabs keep each other's changes" {
+  (first, second) = (open_tab("/"), open_tab("/"))
+  first.type(wear, "7")
+  second.type("Back in stock after", "3")
+  expect first.value("Back in stock after") == "3" and second.value(wear) == "7"
+}
+
+test "a saved plan that breaks the rules is set aside" {
+  tab = open_tab("/")
+  tab.type("Back in stock after", "3")
+  text = tab.stored(:local, "plan") else ""
+  (good, bad) = each((`"turnaround":3`, `"turnaround":0`), (`"year":2013`, `"year":2012`))
+  expect text.contains(good)
+  tab.store(:local, "plan", text.replace(good, bad))
+  tab.reload()
+  expect tab.texts(css("#suggested-order")) == ["47,373 boards"]
+}
+
+test "Reset keeps the pinned scenario, and can be undone" {
+  tab = open_tab("/")
+  expect tab.is_disabled("Reset")
+  tab.type(wear, "7")
+  tab.click("Pin this scenario")
+  tab.type(wear, "5")
+  tab.click("Reset")
+  expect tab.value(wear) == "9"
+  tab.click("Undo")
+  expect tab.value(wear) == "5"
+  tab.click("Swap with pinned")
+  expect tab.value(wear) == "7"
+}
+
+test "a scenario that's unpinned or pinned over can be brought back" {
+  tab = open_tab("/")
+  tab.click("Pin this scenario")
+  tab.type(wear, "7")
+  tab.click(each("Unpin", "Pin this scenario"))
+  tab.click("Undo")
+  expect dot(tab, 2, "pinned", 2034) == 8313 and tab.value(wear) == "7"
+}
+
+test "only the latest of two resets can be undone" {
+  tab = open_tab("/")
+  for age in ["7", "5"] {
+    tab.type(wear, age)
+    tab.click("Reset")
+  }
+
+  tab.click("Undo")
+  expect tab.value(wear) == "5"
+}
