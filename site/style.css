@@ -52,3 +52,11 @@ main { padding: 0 var(--page-margin) 4rem }
 @media (min-width: 72rem) {
   .figures { grid-template-columns: repeat(2, minmax(0, 1fr)) }
 }
+
+@media print {
+  html { print-color-adjust: exact }
+  main { display: block }
+  aside, input[type="range"], .screen-only { display: none !important }
+  .figures { grid-template-columns: repeat(2, minmax(0, 1fr)) }
+  .figures > *, .report > section { break-inside: avoid }
+}

@@ -3,6 +3,7 @@ import ./bulletin/comparison { Comparison }
 import ./bulletin/ledger_table { LedgerTable }
 import ./bulletin/main_points { MainPoints }
 import ./bulletin/masthead { Masthead }
+import ./bulletin/method { Method }
 import ./bulletin/source_data { SourceData }
 import ./bulletin/variants { Variants }
 import ./charts/batch_picker { BatchPicker }
@@ -29,6 +30,7 @@ view Page() {
       <Variants/>
       <LedgerTable/>
       <SourceData/>
+      <Method/>
     </div>
   </main>
   <toasts.ToastList/>

@@ -14,7 +14,7 @@ pub data Bet { name: Text, order: Int }
 pub Bet is fields.Fields
 
 pub view Comparison() {
-  <section id="comparison">
+  <section id="comparison" class.screen-only={plan.pinned is none}>
     <h2>"Against the pinned scenario"</h2>
     if plan.pinned is some(pinned) {
       <p>

@@ -56,7 +56,7 @@ pub view LedgerTable() {
         }
       }
     </data_table.Table>
-    <div>
+    <div class="screen-only">
       <button class="small" on.click={download(@rows)}>
         <Icon name={icons.download}/>"Download as CSV"
       </button>

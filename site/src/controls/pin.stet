@@ -3,7 +3,7 @@ import ../plan
 import ../wording { boards, fate }
 
 pub view Pin() {
-  <div id="pin" tabindex="-1">
+  <div id="pin" class="screen-only" tabindex="-1">
     <p role="status">
       match plan.pinned {
         none => "Pin this scenario to compare others against it."

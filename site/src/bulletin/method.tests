@@ -1,0 +1,20 @@
+import test_tabs { css, open_tab }
+
+with test_tabs
+
+test "the method quotes the assumptions as they stand" {
+  tab = open_tab("/")
+  tab.type("Back in stock after", "2")
+  topics = tab.texts(css("#method dd"))
+  expect topics[0].contains("gone after 14 years.")
+  expect topics[1].contains("0.6% of boilers up to 9 years old")
+  expect topics[1].contains("for 5 years, and then stays at 9.0%.")
+  expect topics[2].contains("70% are sent back, and 40% of those return to stock 2 years later")
+}
+
+test "a printout has the report, and not the sliders" {
+  tab = open_tab("/")
+  expect tab.is_visible("Wear sets in after")
+  tab.set_printing(true)
+  expect tab.is_visible("47,373 boards") and not tab.is_visible("Wear sets in after")
+}
