@@ -22,7 +22,7 @@
 }
 
 h1 { font-size: clamp(1.9rem, 4vw, 2.6rem); line-height: 1.1 }
-h1 + p { max-width: 40rem; margin-top: 0.4rem; font-size: 1rem }
+h1 + p { max-width: 49rem; margin-top: 0.4rem; font-size: 1rem }
 
 dl { display: flex; gap: 1rem; margin: 0; font-size: 0.8rem }
 dl div + div { padding-left: 1rem; border-left: 1px solid var(--border) }

@@ -11,7 +11,8 @@ pub view Masthead() {
         <h1>"The last spare parts order"</h1>
         <p>
           "A boiler control board is being discontinued, and one last order has to cover ten years "
-          "of promised repairs. Change the assumptions to see how large it should be."
+          "of promised repairs. Past sales can mislead, since the biggest batches of boilers are "
+          "only now reaching the age when boards fail."
         </p>
       </div>
       <dl>

@@ -13,6 +13,8 @@ button {
   gap: 0;
   min-width: 0;
   padding: 0.1rem 2px 0;
+  border-bottom: 3px solid var(--border);
+  border-radius: 0;
   font-size: 0.72rem;
   text-align: center;
 }
@@ -24,6 +26,10 @@ button:hover { background: var(--secondary) }
 
 [aria-pressed="true"] .bar { background: var(--chosen) }
 [aria-pressed="true"] .year { background: var(--foreground); color: var(--background) }
+
+.wearing { border-color: var(--foreground) }
+footer { display: flex; justify-content: space-between; gap: 2rem; font-size: 0.75rem }
+footer span + span { color: var(--muted-foreground); text-align: end }
 
 @container (width < 50rem) {
   p { flex-basis: 100% }

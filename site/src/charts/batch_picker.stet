@@ -1,5 +1,6 @@
 // A small chart of installations by year, whose bars are the buttons that select a batch.
 import ../model/fleet { Batch }
+import ../model/years { order_year }
 import ../plan
 import ../spotlight
 import ../wording
@@ -23,12 +24,30 @@ pub view BatchPicker() {
     <div class="batches" on.keydown.escape={spotlight.clear_batch()}>
       for batch in @batches { <BatchButton batch={batch} largest={max(@largest, 1)}/> }
     </div>
+    <WearKey/>
   </section>
+}
+
+fn is_wearing(batch: Batch) -> Bool {
+  order_year - batch.year > plan.current.fleet.failures.wear_age
+}
+
+view WearKey() {
+  fleet = plan.current.fleet
+  wearing =
+    fleet.batches.filter(it => is_wearing(it)).sum(it => fleet.batch_in_service(it, order_year))
+  young = fleet.in_service(order_year) - wearing
+
+  <footer>
+    <span>"Wearing by {order_year}: {wearing.with_commas()} in service"</span>
+    <span>"Wear still to come: {young.with_commas()} in service"</span>
+  </footer>
 }
 
 view BatchButton(batch: Batch, largest: Int) {
   <button
     class="plain"
+    class.wearing={is_wearing(batch)}
     aria-label="{batch.installed.with_commas()} installed in {batch.year}"
     aria-pressed={spotlight.batch_year == batch.year}
     on.click={spotlight.toggle_batch(batch.year)}

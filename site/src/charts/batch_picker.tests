@@ -42,3 +42,12 @@ test "clicking a segment of a chart selects its batch in place of the last" {
   expect tab.attribute(largest_batch, "aria-pressed") == "true"
   expect tab.count(css("#batches [aria-pressed='true']")) == 1
 }
+
+test "the batches that have begun to wear are told from those that haven't" {
+  tab = open_tab("/")
+  expect tab.count(css("#batches .wearing")) == 6
+  expect tab.texts(css("#batches footer span"))
+    == ["Wearing by 2027: 38,941 in service", "Wear still to come: 181,233 in service"]
+  tab.type("Wear sets in after", "7")
+  expect tab.count(css("#batches .wearing")) == 8
+}
