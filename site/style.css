@@ -34,15 +34,19 @@ main { padding: 0 var(--page-margin) 4rem }
 .report h2::before { content: counter(section) ". " }
 .report h2 + p { max-width: 48rem }
 .report table { font-variant-numeric: tabular-nums }
+.report td { height: auto; padding-block: 0.375rem }
 .report thead th { border-bottom: 1px solid var(--foreground); color: var(--foreground); font-weight: 700 }
 
 .figures { display: grid; grid-template-columns: minmax(0, 1fr); gap: 1.5rem 2rem }
+
+.figures > .note { grid-column: 1 / -1; margin-top: -0.75rem }
 
 .note { max-width: 48rem; color: var(--muted-foreground); font-size: 0.8rem; line-height: 1.4 }
 
 /* The end of the page can be scrolled clear of the open drawer. */
 @media (width < 56rem) {
   main:has(aside.open) { padding-bottom: 50dvh }
+  .toasts { --toasts-inset: auto 1rem 4rem auto }
 }
 
 @media (min-width: 56rem) {

@@ -25,6 +25,9 @@ view Page() {
         <DemandChart/>
         <StockChart/>
         <OrderPanel/>
+        <p class="note screen-only">
+          "Point at a year in any chart, or use the arrow keys there, to read its figures under all three."
+        </p>
       </div>
       <Comparison/>
       <Variants/>

@@ -3,7 +3,6 @@ import ./model/fleet { Batch }
 import ./model/levers { Lever }
 import ./model/projection { Outcome, Projection }
 import ./model/scenario { Scenario }
-import ./model/years { last_year }
 
 pub fn boards(count: Int) -> Text { counted(count, "board") }
 pub fn repairs(count: Int) -> Text { counted(count, "repair") }
@@ -34,13 +33,13 @@ pub fn batch_share(batch: Batch, projection: Projection) -> Text {
 pub fn demand_headline(projection: Projection) -> Text {
   (year, needed) = projection.peak()
   if needed == 0 { return "No more boards are needed" }
-  "Future demand peaks in {year}, at {boards(needed)}"
+  "Future demand peaks at {needed.with_commas()} in {year}"
 }
 
 pub fn stock_headline(outcome: Outcome) -> Text {
   if outcome.first_short_year() is some(year) { return "Stock runs short in {year}" }
   spare = if outcome.left_over() == 0 { "none" } else { outcome.left_over().with_commas() }
-  "Stock lasts through {last_year}, with {spare} to spare"
+  "Stock lasts, with {spare} to spare"
 }
 
 // Finishes a sentence about an order.

@@ -7,7 +7,7 @@ import ../model/stock { StockYear }
 import ../model/years { order_year }
 import ../plan
 import ../wording
-import ./tables { figure_column, heading_column, with_commas }
+import ./tables { figure_column, with_commas, year_column }
 
 pub data LedgerRow {
   year: Text,
@@ -28,7 +28,7 @@ pub view LedgerTable() {
   live rows =
     List.filled_by(@outcome.years.size, i => ledger_row(order_year + i, @outcome.years[i]))
   live columns = [
-    heading_column("year", "Year"),
+    year_column(),
     figure_column("opening", "Opening stock"),
     figure_column("arrivals", "+ Arrivals"),
     figure_column("issued", "− Issued"),

@@ -6,7 +6,7 @@ import ../model/scenario { Scenario }
 import ../model/years { PastYear }
 import ../plan
 import ../wording
-import ./tables { figure_column, with_commas }
+import ./tables { figure_column, with_commas, year_column }
 
 pub data PastRow { year: PastYear, installed: YearlyFigure, sold: YearlyFigure, modeled: Int }
 pub PastRow is fields.Fields
@@ -14,7 +14,7 @@ pub PastRow is fields.Fields
 pub view SourceData() {
   live rows = past_rows(plan.current)
   live columns = [
-    data_table.column("year", "Year", sortable: false, width: 60),
+    year_column(),
     figure_column("installed", "Installed"),
     figure_column("sold", "Boards sold"),
     figure_column("modeled", "Modeled"),

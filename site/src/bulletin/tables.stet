@@ -6,6 +6,10 @@ pub fn heading_column(field: Str, label: Str) -> Column {
   data_table.column(field, label, sortable: false, cell_class: "wrap")
 }
 
+pub fn year_column() -> Column {
+  data_table.column("year", "Year", sortable: false, width: 60)
+}
+
 pub fn figure_column(field: Str, label: Str, has_data: Bool = true) -> Column {
   data_table.column(field, label, sortable: false, numeric: true, has_data: has_data)
 }

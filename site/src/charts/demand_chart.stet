@@ -24,9 +24,9 @@ pub view DemandChart() {
   >
     <Plot scale={@scale} label="Year in the demand chart">
       <BatchBars scale={@scale} segments={@segments}/>
+      <Series scale={@scale} mark={:pinned} start_year={first_year} values={@pinned}/>
       <Series scale={@scale} mark={:sales} start_year={first_year} values={@sales}/>
       <Series scale={@scale} mark={:trend} start_year={order_year} values={@trend}/>
-      <Series scale={@scale} mark={:pinned} start_year={first_year} values={@pinned}/>
     </Plot>
     <Key>
       <Entry mark={:stock} label="Needed" amount={@fleet.demand(spotlight.year)}/>

@@ -5,7 +5,7 @@ with test_tabs
 
 test "the bars reach each year's demand" {
   tab = open_tab("/")
-  expect tab.is_visible("Figure 2: Future demand peaks in 2034, at 8,313 boards")
+  expect tab.is_visible("Figure 2: Future demand peaks at 8,313 in 2034")
   tops = [2026, 2027, 2034, 2036].map(year => bar(tab, 2, segment(year, 2026)).1)
   expect tops == [2148, 2634, 8313, 7344]
 

@@ -2,6 +2,5 @@
 strong { background: var(--foreground); color: var(--background); text-align: center }
 
 /* There's room for two rows, so that the page stays still as entries come and go. */
-ul { display: grid; grid-template-columns: repeat(auto-fill, minmax(10rem, 1fr)); gap: 0 1rem; align-content: start; min-height: 2.4rem; margin: 0 0.5rem 0 0; padding: 0 }
+ul { display: grid; grid-template-columns: repeat(auto-fill, minmax(max(8.5rem, 40%), 1fr)); gap: 0 0.5rem; align-content: start; min-height: 2.4rem; margin: 0 0.5rem 0 0; padding: 0 }
 li { display: flex; align-items: center; gap: 0.35rem; margin: 0; white-space: nowrap }
-b { margin-left: auto }

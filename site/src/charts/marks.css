@@ -1,6 +1,6 @@
 .order { fill: var(--foreground) }
 .stock { fill: var(--stock) }
-.issued { fill: color-mix(in oklab, var(--stock) 28%, var(--background)) }
+.issued { fill: light-dark(#b1c7dc, #3f5a73) }
 .refurbished { fill: var(--refurbished) }
 .chosen { fill: var(--chosen) }
 .unmet { fill: var(--unmet) }

@@ -2,7 +2,7 @@ figure { display: flex; flex-direction: column; gap: 0.4rem; margin: 0; padding-
 figcaption { color: inherit }
 
 /* The axes' labels are drawn in this margin. */
-.plot { height: 11.5rem; touch-action: pan-y pinch-zoom; user-select: none; margin: 1.1rem 0.5rem 1.5rem 3.1rem }
+.plot { container-type: inline-size; height: 11.5rem; touch-action: pan-y pinch-zoom; user-select: none; margin: 1.1rem 0.5rem 1.5rem 3.1rem }
 svg { display: block; width: 100%; height: 100%; overflow: visible }
 
 text { fill: var(--muted-foreground); font-size: 0.72rem }
@@ -14,6 +14,6 @@ text { fill: var(--muted-foreground); font-size: 0.72rem }
 .cursor { fill: var(--foreground); opacity: 0.11 }
 .projected { fill: var(--stock); opacity: 0.07 }
 
-@media (max-width: 28rem) {
+@container (width < 21.5rem) {
   .every-year text:nth-child(even) { display: none }
 }

@@ -18,7 +18,7 @@ pub view StockChart() {
   <Figure
     number={3}
     title={wording.stock_headline(@outcome)}
-    measure="Boards in stock at each year's end, with unmet demand below zero"
+    measure="Boards in stock at each year’s end, with unmet demand below zero"
   >
     <Plot scale={@scale} label="Year in the stock chart">
       <Bar scale={@scale} mark={:order} year={order_column} from={0} to={@outcome.order}/>

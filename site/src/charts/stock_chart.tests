@@ -5,7 +5,7 @@ with test_tabs
 
 test "the suggested order runs down to nothing in the last year" {
   tab = open_tab("/")
-  expect tab.is_visible("Figure 3: Stock lasts through 2036, with none to spare")
+  expect tab.is_visible("Figure 3: Stock lasts, with none to spare")
   expect bar(tab, 3, ".order[data-year]") == (0, 47_373)
   expect bar(tab, 3, ".stock[data-year='2027']") == (0, 44_739)
   expect bar(tab, 3, ".refurbished[data-year='2028']") == (44_739, 44_739 + 737)

@@ -21,5 +21,7 @@ input { grid-column: 1 / -1; width: 100%; height: 1.4rem; min-height: 0; margin:
   #drawer span { margin-left: auto }
   .levers { grid-template-columns: repeat(auto-fit, minmax(14rem, 1fr)); max-height: 38dvh; padding: 0.6rem 1rem 1rem; overscroll-behavior: contain }
   aside:not(.open) .levers { display: none }
+  header { order: 1 }
+  h2 { display: none }
   input { height: 2rem }
 }

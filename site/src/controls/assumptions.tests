@@ -15,6 +15,7 @@ const moves = [
 ]
 
 test "each slider changes its own assumption" {
+  set_time_limit(3m)
   i = each(0..8)
   (label, position, setting, order) = moves[i]
   tab = open_tab("/")

@@ -31,7 +31,7 @@ test "one board fewer than suggested falls short, and any more are left over" {
   expect verdict(tab) == ["1", "0"] and tab.is_checked("My own figure")
   tab.type("Size of the order", "50000")
   expect verdict(tab) == ["0", "2,627"] and tab.value("Boards to order") == "50000"
-  expect tab.is_visible("Figure 3: Stock lasts through 2036, with 2,627 to spare")
+  expect tab.is_visible("Figure 3: Stock lasts, with 2,627 to spare")
 }
 
 test "the planner's own figure stays fixed, while the suggested one follows the assumptions" {

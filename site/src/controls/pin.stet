@@ -24,7 +24,7 @@ pub view Pin() {
         <button class="small" disabled={plan.is_pinned} on.click={plan.swap_with_pinned()}>
           "Swap with pinned"
         </button>
-        <button class="small ghost" on.click={plan.unpin()}>"Unpin"</button>
+        <button class="small" on.click={plan.unpin()}>"Unpin"</button>
       }
     </div>
   </div>
