@@ -1,7 +1,7 @@
 import fields
 import extra/data_table
 import ../model/levers { Lever }
-import ../model/projection { Projection }
+import ../model/projection { Outcome, Projection }
 import ../model/scenario { Scenario }
 import ../plan
 import ../wording
@@ -24,6 +24,11 @@ fn Variant.applied_to(self, scenario: Scenario) -> Scenario {
   @lever.moved(scenario, position.clamp(@lever.least, @lever.most))
 }
 
+// How the planner's order fares if this variant comes true.
+fn Variant.outcome(self) -> Outcome {
+  Projection(@applied_to(plan.current)).outcome_of(plan.projected.outcome.order)
+}
+
 pub data VariantRow { variant: Variant }
 pub VariantRow is fields.Fields
 
@@ -31,10 +36,19 @@ pub view Variants() {
   live order = plan.projected.outcome.order
   live possible = Variant.all.filter(it => it.applied_to(plan.current) != plan.current)
   live rows = @possible.map(variant => VariantRow { variant })
+  live outcomes = @possible.map(it => it.outcome())
+  live longest = @outcomes.map(it => max(it.unmet(), it.left_over())).max() else 0
   live columns = [
     heading_column("variant", "Variant"),
     figure_column("suggested", "Suggested order", has_data: false),
     figure_column("outcome", "With your order", has_data: false),
+    data_table.column(
+      "balance",
+      "← Unmet · Left over →",
+      numeric: true,
+      cell_class: "wide-only",
+      has_data: false,
+    ),
   ]
   live table = data_table.table(@rows, row => row.variant.name, @columns)
 
@@ -48,10 +62,22 @@ pub view Variants() {
         varied = row.variant.applied_to(plan.current)
         match field {
           "suggested" => "{Projection(varied).suggested_order.with_commas()}"
-          "outcome" => <OutcomeCell outcome={Projection(varied).outcome_of(@order)}/>
+          "outcome" => <OutcomeCell outcome={row.variant.outcome()}/>
+          "balance" => <Balance outcome={row.variant.outcome()} longest={max(@longest, 1)}/>
           else => "{row.variant.label} ({wording.setting(row.variant.lever, varied)})"
         }
       }
     </data_table.Table>
   </section>
+}
+
+view Balance(outcome: Outcome, longest: Int) {
+  unmet = 50.0 * F64(outcome.unmet()) / F64(longest)
+  left_over = 50.0 * F64(outcome.left_over()) / F64(longest)
+
+  <svg aria-hidden="true">
+    <rect class="unmet" x="{50.0 - unmet}%" y="15%" width="{unmet}%" height="70%"/>
+    <rect class="left-over" x="50%" y="15%" width="{left_over}%" height="70%"/>
+    <line x1="50%" x2="50%" y2="100%"/>
+  </svg>
 }

@@ -1,18 +1,19 @@
 import test_tabs { open_tab }
+import ../charts/reading { position }
 import ./rows { rows_of }
 
 with test_tabs
 
 test "each variant is sized afresh, and tried with the order as it stands" {
   expect rows_of(open_tab("/"), "#variants") == [
-    "Wear sets in sooner (7 years) | 66,595 | 23,717 unmet from 2033",
-    "Wear sets in later (11 years) | 30,618 | 16,755 left over",
-    "More worn boards fail (11.0%) | 57,059 | 10,647 unmet from 2035",
-    "Fewer worn boards fail (7.0%) | 37,690 | 9,683 left over",
-    "Boilers are kept longer (16 years) | 59,024 | 12,968 unmet from 2035",
-    "Boilers are retired sooner (12 years) | 34,444 | 12,929 left over",
-    "Fewer returns can be refurbished (20%) | 55,155 | 7,999 unmet from 2035",
-    "More returns can be refurbished (60%) | 39,591 | 7,782 left over",
+    "Wear sets in sooner (7 years) | 66,595 | 23,717 unmet from 2033 | ",
+    "Wear sets in later (11 years) | 30,618 | 16,755 left over | ",
+    "More worn boards fail (11.0%) | 57,059 | 10,647 unmet from 2035 | ",
+    "Fewer worn boards fail (7.0%) | 37,690 | 9,683 left over | ",
+    "Boilers are kept longer (16 years) | 59,024 | 12,968 unmet from 2035 | ",
+    "Boilers are retired sooner (12 years) | 34,444 | 12,929 left over | ",
+    "Fewer returns can be refurbished (20%) | 55,155 | 7,999 unmet from 2035 | ",
+    "More returns can be refurbished (60%) | 39,591 | 7,782 left over | ",
   ]
 }
 
@@ -27,5 +28,12 @@ test "a variant stops at the end of its slider, and is left out if it can't move
 test "the variants try the planner's own order, if she has one" {
   tab = open_tab("/")
   tab.type("Size of the order", "70000")
-  expect rows_of(tab, "#variants")[0].ends_with("| 3,405 left over")
+  expect rows_of(tab, "#variants")[0].ends_with("| 3,405 left over | ")
+}
+
+test "the bars share one scale, on which the worst shortage fills its half" {
+  tab = open_tab("/")
+  expect position(tab, "#variants tbody tr:nth-child(1) .unmet", "width") == 50.0
+  later_wear = position(tab, "#variants tbody tr:nth-child(2) .left-over", "width")
+  expect later_wear == 50.0 * 16_755.0 / 23_717.0
 }
