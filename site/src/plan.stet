@@ -55,6 +55,9 @@ action replace_pinned(next: Scenario?, notice: Text) {
 }
 
 pub fn swap_with_pinned() {
+  // After a swap, an Undo that's still on offer would overwrite the wrong scenario.
+  reset.stop()
+  replace_pinned.stop()
   @saved.change(it => {
     other = it.pinned else return
     it = Plan { current: other, pinned: it.current }

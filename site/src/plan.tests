@@ -66,3 +66,13 @@ test "only the latest of two resets can be undone" {
   tab.click("Undo")
   expect tab.value(wear) == "5"
 }
+
+test "a swap withdraws Undo, which would now overwrite the other scenario" {
+  tab = open_tab("/")
+  tab.type(wear, "7")
+  tab.click("Pin this scenario")
+  tab.click("Reset")
+  expect tab.is_visible("Undo")
+  tab.click("Swap with pinned")
+  expect not tab.is_visible("Undo")
+}

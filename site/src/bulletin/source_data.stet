@@ -8,16 +8,33 @@ import ../plan
 import ../wording
 import ./tables { figure_column, with_commas, year_column }
 
-pub data PastRow { year: PastYear, installed: YearlyFigure, sold: YearlyFigure, modeled: Int }
+// A cell that can be edited. Unlike a plain number, it takes the commas that spreadsheets copy.
+pub data Entered { count: YearlyFigure }
+
+pub Entered is Shown {
+  fn text(self) -> Text { "{@count}" }
+}
+
+pub Entered is FromText {
+  misfit = "must be a whole number from 0 to 5,000,000"
+
+  fn read(text: Str) -> Entered? {
+    count = try text.replace(",", "").to_int()
+    if text.has(',') and text != count.with_commas() { return none }
+    Entered { count: try YearlyFigure.of(count) }
+  }
+}
+
+pub data PastRow { year: PastYear, installed: Entered, sold: Entered, modeled: Int }
 pub PastRow is fields.Fields
 
 pub view SourceData() {
   live rows = past_rows(plan.current)
   live columns = [
     year_column(),
-    figure_column("installed", "Installed"),
-    figure_column("sold", "Boards sold"),
-    figure_column("modeled", "Modeled"),
+    figure_column("installed", "Installed", width: 90),
+    figure_column("sold", "Boards sold", width: 105),
+    figure_column("modeled", "Modeled", width: 95),
   ]
   live table = data_table.table(@rows, row => "{row.year}", @columns, is_paged: false)
   live cursor = grid.cursor(
@@ -36,7 +53,7 @@ pub view SourceData() {
         </p>
         <p id="fit">
           "Over these years, the model needs {wording.boards(@rows.sum(row => row.modeled))}, "
-          "against {@rows.sum(row => row.sold).with_commas()} sold."
+          "against {@rows.sum(row => row.sold.count).with_commas()} sold."
         </p>
         <p>
           "If the two are far apart, the assumptions don’t fit the past. A close fit says little "
@@ -62,8 +79,15 @@ fn past_rows(scenario: Scenario) -> List<PastRow> {
   List.filled_by(scenario.sales.size, i => {
     batch = scenario.fleet.batches[i]
     modeled = scenario.fleet.demand(batch.year)
-    PastRow { year: batch.year, installed: batch.installed, sold: scenario.sales[i], modeled }
+    PastRow {
+      year: batch.year,
+      installed: Entered { count: batch.installed },
+      sold: Entered { count: scenario.sales[i] },
+      modeled,
+    }
   })
 }
 
-fn save(row: PastRow) { plan.record_year(row.year, row.installed, row.sold) }
+fn save(row: PastRow) {
+  plan.record_year(row.year, row.installed.count, row.sold.count)
+}

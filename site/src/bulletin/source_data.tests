@@ -46,7 +46,7 @@ test "edited sales change the trend's order alone" {
 test "a figure that's out of range is refused" {
   set_time_limit(3m)
   tab = open_tab("/")
-  retype(tab, "41,200", each("-1", "5000001", "many", ""))
+  retype(tab, "41,200", each("-1", "5000001", "many", "1,5", ""))
   expect tab.texts(css("#suggested-order")) == ["47,373 boards"]
 }
 
@@ -58,4 +58,16 @@ test "with no boilers at all, the page says that nothing is needed" {
   expect tab.texts(css("#suggested-order")) == ["0 boards"]
   expect tab.is_visible("Figure 2: No more boards are needed")
   expect tab.is_visible("The 2012 boilers need no boards over the ten years.")
+}
+
+test "the largest figures can be pasted, with commas, under harsh assumptions" {
+  tab = open_tab("/")
+  tab.type("Wear sets in after", "2")
+  tab.type("Worn boards failing a year", "250")
+  tab.type("Half are retired after", "24")
+  tab.type("Failed boards sent back", "0")
+  tab.click(cell("2,400"))
+  tab.paste(css("#source [role='grid']"), "5,000,000\t5,000,000\n".repeat(15))
+  expect tab.texts(css("#order b")) == ["152,745,423", "50,000,000"]
+  expect tab.texts(css("#figure-1 .tick")).last() == "80.0m"
 }

@@ -1,5 +1,5 @@
 // What the bulletin's tables share. Their rows have an order that means something, so none sorts.
-import extra/data_table { Column }
+import extra/data_table { Column, Width }
 import ../model/projection { Outcome }
 
 pub fn heading_column(field: Str, label: Str) -> Column {
@@ -10,8 +10,13 @@ pub fn year_column() -> Column {
   data_table.column("year", "Year", sortable: false, width: 60)
 }
 
-pub fn figure_column(field: Str, label: Str, has_data: Bool = true) -> Column {
-  data_table.column(field, label, sortable: false, numeric: true, has_data: has_data)
+pub fn figure_column(
+  field: Str,
+  label: Str,
+  has_data: Bool = true,
+  width: Width? = none,
+) -> Column {
+  data_table.column(field, label, sortable: false, width: width, numeric: true, has_data: has_data)
 }
 
 // A data table gives a number's cell as bare digits.

@@ -64,7 +64,10 @@ pub view Variants() {
           "suggested" => "{Projection(varied).suggested_order.with_commas()}"
           "outcome" => <OutcomeCell outcome={row.variant.outcome()}/>
           "balance" => <Balance outcome={row.variant.outcome()} longest={max(@longest, 1)}/>
-          else => "{row.variant.label} ({wording.setting(row.variant.lever, varied)})"
+          else => {
+            "{row.variant.label} "
+            <span class="muted">"({wording.setting(row.variant.lever, varied)})"</span>
+          }
         }
       }
     </data_table.Table>

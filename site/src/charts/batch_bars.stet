@@ -28,12 +28,14 @@ pub fn newness(batch_year: PastYear) -> Int {
   100 * (batch_year - first_year) / (past_year_count - 1)
 }
 
+// A click on a segment is a shortcut. The keyboard selects a batch in the BatchPicker.
 pub view BatchBars(scale: Scale, segments: [Segment]) {
   width = scale.column_width() * bar_share
 
   for segment in segments key (segment.year, segment.batch_year) {
     is_chosen = spotlight.batch_year == segment.batch_year
     <rect
+      role="presentation"
       class.chosen={is_chosen}
       class.faded={not is_chosen and spotlight.batch_year is not none}
       data-year={segment.year}

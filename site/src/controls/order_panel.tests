@@ -54,3 +54,10 @@ test "an entry that isn't a number of boards changes nothing" {
   enter_order(tab, each("", "-5", "lots", "12.5", "1000000000"))
   expect verdict(tab) == ["0", "0"] and tab.is_checked("The suggested order")
 }
+
+test "the slider catches up with a figure that was past its end, once the end has moved" {
+  tab = open_tab("/")
+  enter_order(tab, "90000")
+  tab.type("Wear sets in after", "5")
+  expect tab.value("Size of the order") == "90000"
+}

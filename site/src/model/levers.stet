@@ -36,7 +36,7 @@ pub fn Lever.moved(self, scenario: Scenario, position: Int) -> Scenario {
     other == self or other.position(result) == other.position(scenario)
   }
 
-  var fleet = scenario.fleet, refurbishment = scenario.refurbishment
+  var fleet = copy scenario.fleet, refurbishment = scenario.refurbishment
   match self {
     :early_rate => fleet.failures.early_rate = EarlyRate.units(position)
     :wear_age => fleet.failures.wear_age = position
@@ -48,5 +48,5 @@ pub fn Lever.moved(self, scenario: Scenario, position: Int) -> Scenario {
     :turnaround => refurbishment.turnaround = position
   }
 
-  Scenario { ..scenario, fleet, refurbishment }
+  Scenario { ..copy scenario, fleet, refurbishment }
 }

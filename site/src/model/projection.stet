@@ -1,4 +1,5 @@
-// What follows from a scenario. The page draws these figures, and works out none of its own.
+// What follows from a scenario: its demand, the orders to choose from, and how the chosen one
+// fares.
 import ./fleet { Batch }
 import ./percent { Count }
 import ./scenario { Scenario }
