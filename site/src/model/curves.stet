@@ -48,7 +48,7 @@ pub proof fn failures_never_fall_with_age(failures: Failures, younger: Age, olde
   claim failures.rate_at(younger) <= failures.rate_at(older)
 }
 
-pub proof fn retired_boilers_stay_retired(
+pub proof fn survivors_never_rise_with_age(
   installed: Count,
   younger: Age,
   older: Age,

@@ -44,3 +44,11 @@ pub fn Fleet.demand(self, year: Year) -> Count {
 
   @batches.sum(batch => @batch_demand(batch, year))
 }
+
+pub proof fn retired_boilers_stay_retired(fleet: Fleet, batch: Batch, earlier: Year, later: Year) {
+  require batch.year <= earlier <= later
+  claim fleet.batch_in_service(batch, later) <= fleet.batch_in_service(batch, earlier)
+
+  (younger, older) = (earlier - batch.year, later - batch.year)
+  curves.survivors_never_rise_with_age(batch.installed, younger, older, fleet.median_life)
+}
