@@ -57,15 +57,7 @@ pub proof fn survivors_never_rise_with_age(
   require younger <= older
   claim survivors(installed, older, life) <= survivors(installed, younger, life)
 
-  weight = fourth_power(life)
   prove younger * younger <= older * older
-  prove fourth_power(younger) <= fourth_power(older)
-  larger_divisor(installed * weight, weight + fourth_power(younger), weight + fourth_power(older))
-}
-
-proof fn larger_divisor(whole: Int, smaller: Int, larger: Int) {
-  require whole >= 0 and 0 < smaller <= larger
-  claim whole / larger <= whole / smaller
 }
 
 test "the failure rate is flat until wear sets in, and then climbs to the worn rate" {

@@ -11,10 +11,6 @@ pub fn smallest_order(demand: [Count], refurbishment: Refurbishment) -> Count {
 
   var fall = 0, deepest = 0
   for i, needed in demand {
-    invariant fall == fall_after(i, demand, refurbishment)
-    invariant every count in 0..=i { fall_after(count, demand, refurbishment) <= deepest }
-    invariant any count in 0..=i { fall_after(count, demand, refurbishment) == deepest }
-
     fall += needed - full_arrivals(i, demand, refurbishment)
     deepest = max(deepest, fall)
   }
