@@ -51,3 +51,10 @@ test "the batches that have begun to wear are told from those that haven't" {
   tab.type("Wear sets in after", "7")
   expect tab.count(css("#batches .wearing")) == 8
 }
+
+test "the installation bars are in proportion" {
+  heights = open_tab("/").bounding_boxes(css("#batches .bar")).map(box => box.height)
+
+  // These are 2,400 and 22,800 boilers, against the 41,200 of 2019.
+  expect [0, 5].map(i => (heights[i] / heights[7]).to_fixed(2)) == ["0.06", "0.55"]
+}

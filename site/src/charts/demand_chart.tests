@@ -1,5 +1,5 @@
 import test_tabs { open_tab }
-import ./reading { bar, dot, segment }
+import ./reading { bar, dot, position, segment }
 
 with test_tabs
 
@@ -17,4 +17,17 @@ test "recorded sales are drawn up to 2026, and their trend after it" {
   tab = open_tab("/")
   expect dot(tab, 2, "sales", 2012) == 11 and dot(tab, 2, "sales", 2026) == 2127
   expect dot(tab, 2, "trend", 2027) == 2285 and dot(tab, 2, "trend", 2036) == 4112
+}
+
+test "the trend's line runs from dot to dot" {
+  tab = open_tab("/")
+  first_stretch = "#figure-2 .series.trend line:first-child"
+  for (end, year) in [(1, 2027), (2, 2028)] {
+    point = "#figure-2 .trend [data-year='{year}']"
+    expect position(tab, first_stretch, "x{end}") == position(tab, point, "cx")
+    expect position(tab, first_stretch, "y{end}") == position(tab, point, "cy")
+  }
+
+  // Each of the 25 columns is 4% wide, and 2027 is the sixteenth.
+  expect position(tab, first_stretch, "x1") == 62.0
 }

@@ -1,5 +1,5 @@
-import test_tabs { open_tab }
-import ./reading { bar }
+import test_tabs { css, open_tab }
+import ./reading { bar, position }
 
 with test_tabs
 
@@ -12,4 +12,13 @@ test "the suggested order runs down to nothing in the last year" {
   expect bar(tab, 3, ".issued[data-year='2028']") == (42_062, 42_062 + 3414)
   expect bar(tab, 3, ".stock[data-year='2036']") == (0, 0)
   expect bar(tab, 3, ".unmet[data-year='2036']") == (0, 0)
+}
+
+test "a year's stock stands over its own label" {
+  tab = open_tab("/")
+  mark = "#figure-3 .stock[data-year='2031']"
+  label = "#figure-3 .year:nth-child(6)"
+  middle = position(tab, mark, "x") + position(tab, mark, "width") / 2.0
+  expect tab.texts(css(label)) == ["2031"]
+  expect middle.to_fixed(3) == position(tab, label, "x").to_fixed(3)
 }

@@ -51,3 +51,11 @@ test "unpinning takes the lines away, and keeps the current scenario" {
   tab.click("Unpin")
   expect tab.count(css(".series.pinned circle")) == 0 and tab.value("Wear sets in after") == "7"
 }
+
+test "the pinned leftovers are shown beside the current ones" {
+  tab = open_tab("/")
+  tab.type("Size of the order", "50000")
+  tab.click("Pin this scenario")
+  tab.type("Size of the order", "48000")
+  expect tab.texts(css("#order dd")) == ["0", "Pinned: 0", "627", "Pinned: 2,627"]
+}
