@@ -15,6 +15,9 @@ pub fn Fleet.batch_in_service(self, batch: Batch, year: Year) -> Count {
   claim result <= batch.installed
   claim if year < batch.year { result == 0 }
   claim if year == batch.year { result == batch.installed }
+  claim if year >= batch.year {
+    result == survivors(batch.installed, year - batch.year, @median_life)
+  }
 
   if year < batch.year { return 0 }
   survivors(batch.installed, year - batch.year, @median_life)
@@ -36,10 +39,15 @@ pub fn Fleet.batch_demand(self, batch: Batch, year: Year) -> Count {
 pub fn Fleet.installed(self) -> Count { @batches.sum(batch => batch.installed) }
 
 pub fn Fleet.in_service(self, year: Year) -> Count {
+  claim result == @batches.sum(batch => @batch_in_service(batch, year))
+  claim result <= @installed()
+
+  proof sum_le(@batches, batch => @batch_in_service(batch, year), batch => batch.installed)
   @batches.sum(batch => @batch_in_service(batch, year))
 }
 
 pub fn Fleet.demand(self, year: Year) -> Count {
+  claim result == @batches.sum(batch => @batch_demand(batch, year))
   claim result <= @in_service(year)
 
   @batches.sum(batch => @batch_demand(batch, year))
@@ -51,4 +59,17 @@ pub proof fn retired_boilers_stay_retired(fleet: Fleet, batch: Batch, earlier: Y
 
   (younger, older) = (earlier - batch.year, later - batch.year)
   curves.survivors_never_rise_with_age(batch.installed, younger, older, fleet.median_life)
+}
+
+// Take any one batch out of a fleet, and the year's totals fall by just that batch's figures. So no
+// batch is dropped or counted twice, and one that has been retired might as well never have
+// existed.
+pub proof fn each_batch_counts_once(fleet: Fleet, others: Fleet, at: Size, year: Year) {
+  require at < fleet.batches.size and others.batches == fleet.batches.without(at)
+  require others.failures == fleet.failures and others.median_life == fleet.median_life
+
+  spec batch = fleet.batches[at]
+  claim fleet.in_service(year) == others.in_service(year) + fleet.batch_in_service(batch, year)
+  claim fleet.demand(year) == others.demand(year) + fleet.batch_demand(batch, year)
+  claim if fleet.batch_in_service(batch, year) == 0 { fleet.demand(year) == others.demand(year) }
 }
