@@ -9,19 +9,41 @@ import ./trend { extend_sales }
 import ./years { order_year, promised_year_count, promised_years }
 
 // How one order fares over the promised years.
-pub data Outcome { order: Count, years: List<StockYear> }
+pub type Outcome { pub readonly order: Count, pub readonly years: List<StockYear> }
+  claim @years.size == 10
+  claim every i in 0..10 {
+    @years[i].opening == if i == 0 { @order } else { @years[i - 1].closing }
+  }
 
 pub fn Outcome.unmet(self) -> Count {
+  claim result == @years.sum(year => year.needed) - @years.sum(year => year.issued)
   claim (result == 0) == every year in @years { year.unmet == 0 }
 
   @years.sum(year => year.unmet)
 }
 
-pub fn Outcome.left_over(self) -> Count { @years.last()?.closing else @order }
+pub fn Outcome.left_over(self) -> Count {
+  claim result == @years[9].closing
+  claim result == @order + @years.sum(year => year.arrivals) - @years.sum(year => year.issued)
 
-pub fn Outcome.refurbished(self) -> Count { @years.sum(year => year.arrivals) }
+  @years[promised_year_count - 1].closing
+}
+
+pub fn Outcome.refurbished(self) -> Count {
+  // It accounts for every board that was issued or left over, and wasn't ordered.
+  claim @order + result == @years.sum(year => year.issued) + @years[9].closing
+
+  @years.sum(year => year.arrivals)
+}
 
 pub fn Outcome.first_short_year(self) -> Int? {
+  claim (result is none) == every year in @years { year.unmet == 0 }
+  claim if result is some(short) {
+    2027 <= short <= 2036
+      and @years[short - 2027].unmet > 0
+      and every earlier in 2027..short { @years[earlier - 2027].unmet == 0 }
+  }
+
   @years.find_where(year => year.unmet > 0).map(i => order_year + i)
 }
 
@@ -34,10 +56,10 @@ pub type Projection {
   pub readonly trend_order: Count,
   pub readonly outcome: Outcome,
 }
+  claim @demand.size == 10
 
 pub fn Projection.new(scenario: Scenario) -> Projection {
   spec outcome = result.outcome
-  claim result.demand.size == 10
   claim every i in 0..10 { result.demand[i] == scenario.fleet.demand(2027 + i) }
   claim is_ledger_of(outcome.years, outcome.order, result.demand, scenario.refurbishment)
   claim if scenario.order is :suggested { outcome.order == result.suggested_order }
