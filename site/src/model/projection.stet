@@ -3,7 +3,7 @@
 import ./fleet { Batch }
 import ./percent { Count }
 import ./scenario { Scenario }
-import ./sizing { smallest_order }
+import ./sizing { is_smallest_order, smallest_order }
 import ./stock { StockYear, is_ledger_of, ledger }
 import ./trend { extend_sales }
 import ./years { order_year, promised_year_count, promised_years }
@@ -56,13 +56,18 @@ pub type Projection {
   pub readonly trend_order: Count,
   pub readonly outcome: Outcome,
 }
-  claim @demand.size == 10
+  claim @demand.size == 10 and @trend.size == 10
+  claim every i in 0..10 { @demand[i] == @scenario.fleet.demand(2027 + i) }
+  claim is_smallest_order(@suggested_order, @demand, @scenario.refurbishment)
+  claim is_smallest_order(@trend_order, @trend, @scenario.refurbishment)
 
 pub fn Projection.new(scenario: Scenario) -> Projection {
   spec outcome = result.outcome
-  claim every i in 0..10 { result.demand[i] == scenario.fleet.demand(2027 + i) }
+  claim identical(result.scenario, scenario)
+  claim result.trend == extend_sales(scenario.sales)
   claim is_ledger_of(outcome.years, outcome.order, result.demand, scenario.refurbishment)
   claim if scenario.order is :suggested { outcome.order == result.suggested_order }
+  claim if scenario.order is :trend { outcome.order == result.trend_order }
   claim if scenario.order is :own(boards) { outcome.order == boards }
   claim (outcome.unmet() == 0) == (outcome.order >= result.suggested_order)
 
@@ -77,7 +82,7 @@ pub fn Projection.new(scenario: Scenario) -> Projection {
   }
 
   years = ledger(order, demand, scenario.refurbishment)
-  proof sizing.only_that_much_lasts(order, demand, scenario.refurbishment)
+  proof sizing.only_that_much_lasts(years, order, suggested_order, demand, scenario.refurbishment)
   Projection {
     scenario,
     demand,
@@ -90,9 +95,24 @@ pub fn Projection.new(scenario: Scenario) -> Projection {
 
 // How a different order would fare, if this projection came true.
 pub fn Projection.outcome_of(self, order: Count) -> Outcome {
+  claim result.order == order
   claim is_ledger_of(result.years, order, @demand, @scenario.refurbishment)
+  claim (result.unmet() == 0) == (order >= @suggested_order)
 
-  Outcome { order, years: ledger(order, @demand, @scenario.refurbishment) }
+  years = ledger(order, @demand, @scenario.refurbishment)
+  proof sizing.only_that_much_lasts(
+    years, order, @suggested_order, @demand, @scenario.refurbishment,
+  )
+  Outcome { order, years }
+}
+
+// If demand did follow past sales, the order from them would be the smallest that lasts.
+pub proof fn the_trend_order_just_covers_the_trend(projection: Projection, order: Count) {
+  spec refurbishment = projection.scenario.refurbishment
+  spec years = ledger(order, projection.trend, refurbishment)
+  claim (every year in years { year.unmet == 0 }) == (order >= projection.trend_order)
+
+  sizing.only_that_much_lasts(years, order, projection.trend_order, projection.trend, refurbishment)
 }
 
 // The boards that one batch needs over the promised years.

@@ -1,13 +1,17 @@
 // The smallest order that lasts.
 import ./percent { Count, whole_share }
-import ./stock { Refurbishment, StockYear, is_ledger_of, ledger }
+import ./stock { Refurbishment, StockYear, is_ledger_of }
 
 // While every repair is made, the boards that come back depend on demand alone. So the stock falls
 // by the same amounts whatever was ordered, and the order has to cover its deepest fall. That may
 // come before the last year, if refurbished boards later arrive faster than they're needed.
+pub spec fn is_smallest_order(order: Count, demand: [Count], refurbishment: Refurbishment) -> Bool {
+  (every count in 0..=demand.size { fall_after(count, demand, refurbishment) <= order })
+    and (any count in 0..=demand.size { fall_after(count, demand, refurbishment) == order })
+}
+
 pub fn smallest_order(demand: [Count], refurbishment: Refurbishment) -> Count {
-  claim every count in 0..=demand.size { fall_after(count, demand, refurbishment) <= result }
-  claim any count in 0..=demand.size { fall_after(count, demand, refurbishment) == result }
+  claim is_smallest_order(result, demand, refurbishment)
 
   var fall = 0, deepest = 0
   for i, needed in demand {
@@ -20,10 +24,16 @@ pub fn smallest_order(demand: [Count], refurbishment: Refurbishment) -> Count {
 
 // The ledger has no unmet demand with the suggested order or any larger one, and has some with
 // every smaller one.
-pub proof fn only_that_much_lasts(order: Count, demand: [Count], refurbishment: Refurbishment) {
-  spec years = ledger(order, demand, refurbishment)
-  claim (every year in years { year.unmet == 0 })
-    == (order >= smallest_order(demand, refurbishment))
+pub proof fn only_that_much_lasts(
+  years: [StockYear],
+  order: Count,
+  smallest: Count,
+  demand: [Count],
+  refurbishment: Refurbishment,
+) {
+  require is_ledger_of(years, order, demand, refurbishment)
+  require is_smallest_order(smallest, demand, refurbishment)
+  claim (every year in years { year.unmet == 0 }) == (order >= smallest)
 
   stock_follows_the_fall(years, demand.size, order, demand, refurbishment)
 }
@@ -48,12 +58,12 @@ spec fn fall_after(count: Int, demand: [Count], refurbishment: Refurbishment) ->
 
 proof fn stock_follows_the_fall(
   years: [StockYear],
-  count: Size,
+  count: Int,
   order: Count,
   demand: [Count],
   refurbishment: Refurbishment,
 ) {
-  require count <= demand.size and is_ledger_of(years, order, demand, refurbishment)
+  require 0 <= count <= demand.size and is_ledger_of(years, order, demand, refurbishment)
 
   spec has_lasted = every i in 0..count { years[i].unmet == 0 }
   claim has_lasted == every n in 0..=count { fall_after(n, demand, refurbishment) <= order }

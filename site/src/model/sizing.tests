@@ -19,6 +19,6 @@ test "it's the first order that lasts, counting up from none" (
 ) {
   demand = needs.map(need => Count(need))
   var order = 0
-  while ledger(order, demand, refurbishment).any(year => year.unmet > 0) { order += 1 }
+  while stock.ledger(order, demand, refurbishment).any(year => year.unmet > 0) { order += 1 }
   expect smallest_order(demand, refurbishment) == order
 }
