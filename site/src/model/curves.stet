@@ -25,6 +25,12 @@ pub fn Failures.rate_at(self, age: Age) -> Percent {
   claim if age <= @wear_age { result.units == @early_rate.units }
   claim if age >= @wear_age + @wear_years { result.units == @worn_rate.units }
 
+  // Between those ages it's the weighted mean of the two rates, rounded down to a tenth.
+  claim if @wear_age <= age <= @wear_age + @wear_years {
+    (gone, to_go) = (age - @wear_age, @wear_age + @wear_years - age)
+    result.units == (@early_rate.units * to_go + @worn_rate.units * gone) / @wear_years
+  }
+
   years_worn = (age - @wear_age).clamp(0, @wear_years)
   whole_climb = @worn_rate.units - @early_rate.units
   Percent.units(@early_rate.units + whole_climb * years_worn / @wear_years)
@@ -36,6 +42,7 @@ pub fn survivors(installed: Count, age: Age, median_life: MedianLife) -> Count {
   claim result <= installed
   claim if age == 0 { result == installed }
   claim if age == median_life { result == installed / 2 }
+  claim result == installed * median_life.pow(4) / (median_life.pow(4) + age.pow(4))
 
   weight = fourth_power(median_life)
   installed * weight / (weight + fourth_power(age))
