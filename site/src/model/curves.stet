@@ -48,7 +48,12 @@ pub fn survivors(installed: Count, age: Age, median_life: MedianLife) -> Count {
   installed * weight / (weight + fourth_power(age))
 }
 
-fn fourth_power(years: Age) -> Count { (years * years) * (years * years) }
+fn fourth_power(years: Age) -> Count {
+  claim result == years.pow(4) and result <= oldest_age.pow(4)
+
+  square = years * years
+  square * square
+}
 
 pub proof fn failures_never_fall_with_age(failures: Failures, younger: Age, older: Age) {
   require younger <= older

@@ -12,6 +12,7 @@ pub data Fleet { batches: List<Batch>, failures: Failures, median_life: MedianLi
 
 // A year's retirements are taken at its start, so a boiler is in service for all of a year or none.
 pub fn Fleet.batch_in_service(self, batch: Batch, year: Year) -> Count {
+  claim never panics
   claim result <= batch.installed
   claim if year < batch.year { result == 0 }
   claim if year == batch.year { result == batch.installed }
@@ -24,6 +25,8 @@ pub fn Fleet.batch_in_service(self, batch: Batch, year: Year) -> Count {
 }
 
 pub fn Fleet.batch_demand(self, batch: Batch, year: Year) -> Count {
+  claim never panics
+
   // Demand is the failure rate's share of the boilers that are left, and not of those installed.
   claim if year >= batch.year {
     result == nearest_share(@batch_in_service(batch, year), @failures.rate_at(year - batch.year))

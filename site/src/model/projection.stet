@@ -57,13 +57,17 @@ pub type Projection {
   pub readonly outcome: Outcome,
 }
   claim @demand.size == 10 and @trend.size == 10
-  claim every i in 0..10 { @demand[i] == @scenario.fleet.demand(2027 + i) }
+  claim every year in 2027..=2036 {
+    @demand[year - 2027]
+      == @scenario.fleet.batches.sum(it => @scenario.fleet.batch_demand(it, year))
+  }
   claim is_smallest_order(@suggested_order, @demand, @scenario.refurbishment)
   claim is_smallest_order(@trend_order, @trend, @scenario.refurbishment)
 
 pub fn Projection.new(scenario: Scenario) -> Projection {
   spec outcome = result.outcome
   claim identical(result.scenario, scenario)
+  claim every i in 0..10 { result.demand[i] == scenario.fleet.demand(2027 + i) }
   claim result.trend == extend_sales(scenario.sales)
   claim is_ledger_of(outcome.years, outcome.order, result.demand, scenario.refurbishment)
   claim if scenario.order is :suggested { outcome.order == result.suggested_order }
@@ -117,11 +121,36 @@ pub proof fn the_trend_order_just_covers_the_trend(projection: Projection, order
 
 // The boards that one batch needs over the promised years.
 pub fn Projection.demand_from(self, batch: Batch) -> Count {
+  claim never panics
+  claim result == promised_years.sum(year => @scenario.fleet.batch_demand(batch, year))
+
   promised_years.sum(year => @scenario.fleet.batch_demand(batch, year))
+}
+
+// The shares that can be highlighted add up to the ten years' demand, so none is over 100%.
+pub proof fn the_shares_make_up_the_demand(projection: Projection) {
+  spec fleet = projection.scenario.fleet
+  claim fleet.batches.sum(batch => projection.demand_from(batch)) == projection.demand.sum()
+  claim every batch in fleet.batches { projection.demand_from(batch) <= projection.demand.sum() }
+
+  prove promised_years.size == 10 and every i in 0..10 { promised_years[i] == 2027 + i }
+  prove promised_years.map(year => projection.demand.get(year - 2027) else 0) == projection.demand
+  sum_by_rows_or_columns(
+    fleet.batches,
+    promised_years,
+    (batch, year) => fleet.batch_demand(batch, year),
+    batch => projection.demand_from(batch),
+    year => projection.demand.get(year - 2027) else 0,
+  )
 }
 
 // The promised year with the most demand, or the earliest if several tie, and that demand.
 pub fn Projection.peak(self) -> (Int, Count) {
+  claim never panics
+  claim 2027 <= result.0 <= 2036 and @demand[result.0 - 2027] == result.1
+  claim every needed in @demand { needed <= result.1 }
+  claim every earlier in 2027..result.0 { @demand[earlier - 2027] < result.1 }
+
   var peak = (order_year, @demand[0])
   for i, needed in @demand {
     if needed > peak.1 { peak = (order_year + i, needed) }
