@@ -4,7 +4,7 @@ import ./fleet { Batch }
 import ./percent { Count }
 import ./scenario { Scenario }
 import ./sizing { is_smallest_order, smallest_order }
-import ./stock { StockYear, is_ledger_of, ledger }
+import ./stock { StockYear, is_in_range, is_ledger_of, largest_order, ledger, most_needed }
 import ./trend { extend_sales }
 import ./years { order_year, promised_year_count, promised_years }
 
@@ -14,8 +14,10 @@ pub type Outcome { pub readonly order: Count, pub readonly years: List<StockYear
   claim every i in 0..10 {
     @years[i].opening == if i == 0 { @order } else { @years[i - 1].closing }
   }
+  claim every year in @years { year.needed <= most_needed and year.arrivals <= most_needed }
 
 pub fn Outcome.unmet(self) -> Count {
+  claim never panics
   claim result == @years.sum(year => year.needed) - @years.sum(year => year.issued)
   claim (result == 0) == every year in @years { year.unmet == 0 }
 
@@ -23,6 +25,7 @@ pub fn Outcome.unmet(self) -> Count {
 }
 
 pub fn Outcome.left_over(self) -> Count {
+  claim never panics
   claim result == @years[9].closing
   claim result == @order + @years.sum(year => year.arrivals) - @years.sum(year => year.issued)
 
@@ -30,6 +33,8 @@ pub fn Outcome.left_over(self) -> Count {
 }
 
 pub fn Outcome.refurbished(self) -> Count {
+  claim never panics
+
   // It accounts for every board that was issued or left over, and wasn't ordered.
   claim @order + result == @years.sum(year => year.issued) + @years[9].closing
 
@@ -37,6 +42,7 @@ pub fn Outcome.refurbished(self) -> Count {
 }
 
 pub fn Outcome.first_short_year(self) -> Int? {
+  claim never panics
   claim (result is none) == every year in @years { year.unmet == 0 }
   claim if result is some(short) {
     2027 <= short <= 2036
@@ -63,9 +69,13 @@ pub type Projection {
   }
   claim is_smallest_order(@suggested_order, @demand, @scenario.refurbishment)
   claim is_smallest_order(@trend_order, @trend, @scenario.refurbishment)
+  claim is_in_range(@demand) and is_in_range(@trend)
+  // Every order fits the field for the planner's own figure.
+  claim max(@suggested_order, @trend_order) <= largest_order and @outcome.order <= largest_order
 
 pub fn Projection.new(scenario: Scenario) -> Projection {
   spec outcome = result.outcome
+  claim never panics
   claim identical(result.scenario, scenario)
   claim every i in 0..10 { result.demand[i] == scenario.fleet.demand(2027 + i) }
   claim result.trend == extend_sales(scenario.sales)
@@ -75,7 +85,16 @@ pub fn Projection.new(scenario: Scenario) -> Projection {
   claim if scenario.order is :own(boards) { outcome.order == boards }
   claim (outcome.unmet() == 0) == (outcome.order >= result.suggested_order)
 
-  demand = List.filled_by(promised_year_count, i => scenario.fleet.demand(order_year + i))
+  demand = List.filled_by(promised_year_count, i => {
+    proof sum_bounds(
+      scenario.fleet.batches,
+      it => scenario.fleet.batch_demand(it, order_year + i),
+      0,
+      5_000_000,
+    )
+    scenario.fleet.demand(order_year + i)
+  })
+
   trend = extend_sales(scenario.sales)
   suggested_order = smallest_order(demand, scenario.refurbishment)
   trend_order = smallest_order(trend, scenario.refurbishment)
@@ -99,6 +118,8 @@ pub fn Projection.new(scenario: Scenario) -> Projection {
 
 // How a different order would fare, if this projection came true.
 pub fn Projection.outcome_of(self, order: Count) -> Outcome {
+  require order <= largest_order
+  claim never panics
   claim result.order == order
   claim is_ledger_of(result.years, order, @demand, @scenario.refurbishment)
   claim (result.unmet() == 0) == (order >= @suggested_order)
@@ -112,6 +133,8 @@ pub fn Projection.outcome_of(self, order: Count) -> Outcome {
 
 // If demand did follow past sales, the order from them would be the smallest that lasts.
 pub proof fn the_trend_order_just_covers_the_trend(projection: Projection, order: Count) {
+  require order <= largest_order
+
   spec refurbishment = projection.scenario.refurbishment
   spec years = ledger(order, projection.trend, refurbishment)
   claim (every year in years { year.unmet == 0 }) == (order >= projection.trend_order)

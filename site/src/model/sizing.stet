@@ -1,6 +1,6 @@
 // The smallest order that lasts.
 import ./percent { Count, whole_share }
-import ./stock { Refurbishment, StockYear, is_ledger_of }
+import ./stock { Refurbishment, StockYear, is_in_range, is_ledger_of, most_needed }
 
 // While every repair is made, the boards that come back depend on demand alone. So the stock falls
 // by the same amounts whatever was ordered, and the order has to cover its deepest fall. That may
@@ -11,10 +11,15 @@ pub spec fn is_smallest_order(order: Count, demand: [Count], refurbishment: Refu
 }
 
 pub fn smallest_order(demand: [Count], refurbishment: Refurbishment) -> Count {
+  proved require is_in_range(demand)
+  claim never panics
   claim is_smallest_order(result, demand, refurbishment)
+  claim result <= 10 * most_needed
 
   var fall = 0, deepest = 0
   for i, needed in demand {
+    invariant -i * most_needed <= fall <= deepest <= i * most_needed
+
     fall += needed - full_arrivals(i, demand, refurbishment)
     deepest = max(deepest, fall)
   }

@@ -55,12 +55,28 @@ pub spec fn is_ledger_of(
   }
 }
 
+// Even the largest fleet, of 15 batches of 5,000,000, can't need more boards than this in a year.
+pub const most_needed = 75_000_000
+
+// This is the most that the planner can enter.
+pub const largest_order = 999_999_999
+
+// No figure overflows on demand like this.
+pub spec fn is_in_range(demand: [Count]) -> Bool {
+  demand.size <= 10 and every needed in demand { needed <= most_needed }
+}
+
 // Runs an order down through each year's demand. What's unmet is lost, and isn't carried forward.
 pub fn ledger(order: Count, demand: [Count], refurbishment: Refurbishment) -> List<StockYear> {
+  proved require order <= largest_order and is_in_range(demand)
+  claim never panics
   claim is_ledger_of(result, order, demand, refurbishment)
 
   var years = List<StockYear>()
   for i, needed in demand {
+    invariant every year in years { year.returned <= most_needed }
+    invariant if i > 0 { years[i - 1].closing <= order + i * most_needed }
+
     opening = years.last()?.closing else order
     due = if i < refurbishment.turnaround {
       0
@@ -77,14 +93,13 @@ pub fn ledger(order: Count, demand: [Count], refurbishment: Refurbishment) -> Li
 
 // By the end of any year, no more boards have been refurbished than had come back before it began.
 pub proof fn nothing_is_refurbished_early(
+  years: [StockYear],
   order: Count,
   demand: [Count],
   refurbishment: Refurbishment,
   year: Size,
 ) {
-  require year < demand.size
-
-  spec years = ledger(order, demand, refurbishment)
+  require is_ledger_of(years, order, demand, refurbishment) and year < years.size
   claim years[..year + 1].sum(it => it.arrivals) <= years[..year].sum(it => it.returned)
 
   arrivals_trail_returns(years, refurbishment.turnaround, year + 1)
@@ -104,14 +119,13 @@ proof fn arrivals_trail_returns(years: [StockYear], delay: Turnaround, count: In
 
 // Every board that was ordered or refurbished has either been issued or is still on the shelf.
 pub proof fn no_board_is_lost(
+  years: [StockYear],
   order: Count,
   demand: [Count],
   refurbishment: Refurbishment,
   year: Size,
 ) {
-  require year < demand.size
-
-  spec years = ledger(order, demand, refurbishment)
+  require is_ledger_of(years, order, demand, refurbishment) and year < years.size
   claim order + years[..year + 1].sum(it => it.arrivals)
     == years[..year + 1].sum(it => it.issued) + years[year].closing
 }
