@@ -12,6 +12,20 @@ import ./charts/fleet_chart { FleetChart }
 import ./charts/stock_chart { StockChart }
 import ./controls/assumptions { Assumptions }
 import ./controls/order_panel { OrderPanel }
+import ./controls/pin { Pin }
+import ./model/pinning { Plan }
+import ./plan
+
+// No handler can save a plan except by Plan's own methods, and only the Pin panel can reach the two
+// that change the pinned scenario.
+claim never uses Storage.set except [
+  plan.change_current,
+  plan.replace_pinned,
+  plan.swap_with_pinned,
+]
+
+claim never uses Plan.replace_pinned except [Pin]
+claim never uses Plan.swap except [Pin]
 
 view Page() {
   <Masthead/>

@@ -76,3 +76,26 @@ test "a swap withdraws Undo, which would now overwrite the other scenario" {
   tab.click("Swap with pinned")
   expect not tab.is_visible("Undo")
 }
+
+test "the pinned scenario is just as it was after every kind of edit, a reset and a reload" {
+  set_time_limit(3m)
+  tab = open_tab("/")
+  tab.type(wear, "7")
+  tab.type("Size of the order", "51000")
+  figures = css("aside label b, #ledger td, #source td")
+  as_pinned = tab.texts(figures)
+  tab.click("Pin this scenario")
+
+  for lever in Lever.all { tab.type(lever.label, "{lever.most}") }
+  tab.click("Past sales, extended")
+  tab.click(css("#source td", text: "2,400"))
+  tab.paste(css("#source [role='grid']"), "900\t80\n".repeat(15))
+  expect tab.is_visible("900 installed in 2026")
+  tab.click("Reset")
+  tab.click("Undo")
+  tab.reload()
+
+  tab.click("Swap with pinned")
+  expect tab.value("Boards to order") == "51000"
+  expect tab.texts(figures) == as_pinned
+}
