@@ -9,7 +9,8 @@ import ./model/projection { Projection }
 import ./model/scenario { OrderChoice, Scenario, principal }
 import ./model/years { PastYear }
 
-live saved = storage.slot("plan", Plan(principal))
+pub var changes_by_other_tabs = 0
+live saved = storage.slot("plan", Plan(principal), on.outside_change: @changes_by_other_tabs += 1)
 
 pub live current = @saved.value.current
 pub live projected = Projection(@current)
@@ -57,8 +58,13 @@ action replace_pinned(next: Scenario?, notice: Text) {
 }
 
 pub fn swap_with_pinned() {
-  // After a swap, an Undo that's still on offer would overwrite the wrong scenario.
+  withdraw_undo()
+  @saved.change(it => it.swap())
+}
+
+// After a swap or another tab's change, an Undo that's still on offer would overwrite the wrong
+// scenario.
+pub fn withdraw_undo() {
   reset.stop()
   replace_pinned.stop()
-  @saved.change(it => it.swap())
 }

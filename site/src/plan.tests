@@ -99,3 +99,26 @@ test "the pinned scenario is just as it was after every kind of edit, a reset an
   expect tab.value("Boards to order") == "51000"
   expect tab.texts(figures) == as_pinned
 }
+
+test "Undo is withdrawn once another tab has pinned a scenario, which it would overwrite" {
+  (first, second) = (open_tab("/"), open_tab("/"))
+  first.click("Pin this scenario")
+  first.click("Unpin")
+  expect first.is_visible("Undo")
+  second.type(wear, "7")
+  second.click("Pin this scenario")
+  expect not first.is_visible("Undo")
+  expect second.is_visible("Pinned. Now change an assumption or the order.")
+}
+
+test "a reset's Undo is withdrawn once another tab has swapped the pinned scenario in" {
+  (first, second) = (open_tab("/"), open_tab("/"))
+  first.type(wear, "7")
+  first.click("Pin this scenario")
+  first.type(wear, "5")
+  first.click("Reset")
+  expect first.is_visible("Undo")
+  second.click("Swap with pinned")
+  expect not first.is_visible("Undo")
+  expect first.value(wear) == "7"
+}
