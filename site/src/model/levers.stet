@@ -31,10 +31,14 @@ pub fn Lever.position(self, scenario: Scenario) -> Int {
 
 pub fn Lever.moved(self, scenario: Scenario, position: Int) -> Scenario {
   require @least <= position <= @most
+  claim never panics
   claim @position(result) == position
   claim every other: Lever {
     other == self or other.position(result) == other.position(scenario)
   }
+
+  claim result.fleet.batches == scenario.fleet.batches and result.sales == scenario.sales
+  claim result.order == scenario.order
 
   var fleet = copy scenario.fleet, refurbishment = scenario.refurbishment
   match self {

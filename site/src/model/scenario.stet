@@ -31,6 +31,17 @@ pub fn Scenario.record_year(
   installed: YearlyFigure,
   sold: YearlyFigure,
 ) {
+  claim every i, batch in @fleet.batches {
+    if batch.year == year {
+      batch.installed == installed and @sales[i] == sold
+    } else {
+      batch == (old @fleet.batches)[i] and @sales[i] == (old @sales)[i]
+    }
+  }
+
+  claim @fleet.failures == old @fleet.failures and @fleet.median_life == old @fleet.median_life
+  claim @refurbishment == old @refurbishment and @order == old @order
+
   @fleet.batches[year - first_year].installed = installed
   @sales[year - first_year] = sold
 }
