@@ -1,0 +1,123 @@
+// Reads back the bulletin's figures, and holds each against the model's.
+import test_tabs { BrowserTab, css }
+import ../model/levers { Lever }
+import ../model/projection { Outcome, Projection }
+import ../samples { open_sample }
+
+with test_tabs
+
+// The whole numbers in each element that matches, in order.
+fn numbers(tab: BrowserTab, selector: Str) -> List<Int> {
+  text = tab.texts(css(selector)).join(" ").replace(",", "").replace("−", "-")
+  text.words().list().filter_map(word => (word.strip_suffix(".") else word).to_int())
+}
+
+fn in_sentence(outcome: Outcome) -> List<Int> {
+  year = outcome.first_short_year() else return [outcome.left_over()]
+  [year, outcome.unmet()]
+}
+
+fn in_cell(outcome: Outcome) -> List<Int> {
+  year = outcome.first_short_year() else return [outcome.left_over()]
+  if outcome.left_over() == 0 { return [outcome.unmet(), year] }
+  [outcome.unmet(), year, outcome.left_over()]
+}
+
+test "the main points and the order panel tell the three orders apart" {
+  set_time_limit(3m)
+  (tab, current, pinned) = open_sample(each(0..3))
+  (suggested, from_sales, chosen) = (current.suggested_order, current.trend_order, current.outcome)
+
+  points = numbers(tab, "#main-points dd")
+  expect points[..5] == [
+    suggested,
+    2036,
+    current.demand.sum(),
+    current.outcome_of(suggested).refurbished(),
+    from_sales,
+  ]
+  expect points[5..] == in_sentence(current.outcome_of(from_sales))
+
+  expect numbers(tab, "#order b") == [suggested, from_sales]
+  expect tab.value("Boards to order") == "{chosen.order}"
+  expect numbers(tab, "#order dd")
+    == [chosen.unmet(), pinned.outcome.unmet(), chosen.left_over(), pinned.outcome.left_over()]
+
+  status = numbers(tab, "#pin p")
+  expect status[0] == pinned.outcome.order
+  expect status[1..] == in_sentence(current.outcome_of(pinned.outcome.order))
+
+  tab.resize(390, 800)
+  expect numbers(tab, "#drawer span") == [suggested]
+}
+
+test "the comparison keeps each scenario's figures in its own column" {
+  set_time_limit(3m)
+  (tab, current, pinned) = open_sample(each(0..3))
+  for row, order in [pinned.outcome.order, current.outcome.order] {
+    cell = "#bets tbody tr:nth-child({row + 1}) td:nth-child"
+    expect numbers(tab, "{cell}(1)") == [order]
+    expect numbers(tab, "{cell}(2)") == in_cell(pinned.outcome_of(order))
+    expect numbers(tab, "{cell}(3)") == in_cell(current.outcome_of(order))
+  }
+
+  // The eight sliders come between the five results and the two totals of source data.
+  cell = "#differences tbody tr:is(:nth-child(-n+5), :nth-child(n+14)) td:nth-child"
+  (was, now) = (compared(pinned), compared(current))
+  expect numbers(tab, "{cell}(2)") == was and numbers(tab, "{cell}(3)") == now
+  expect numbers(tab, "{cell}(4)") == List.filled_by(7, i => now[i] - was[i])
+  expect numbers(tab, "#differences tbody tr:nth-child(13) td")
+    == [pinned.scenario.refurbishment.turnaround, current.scenario.refurbishment.turnaround]
+}
+
+fn compared(projection: Projection) -> List<Int> {
+  [
+    projection.demand.sum(),
+    projection.suggested_order,
+    projection.outcome.order,
+    projection.outcome.unmet(),
+    projection.outcome.left_over(),
+    projection.scenario.fleet.batches.sum(batch => batch.installed),
+    projection.scenario.sales.sum(),
+  ]
+}
+
+const variants: List<(Lever, Int)> = [
+  (:wear_age, -2), (:wear_age, 2), (:worn_rate, 20), (:worn_rate, -20), (:median_life, 2),
+  (:median_life, -2), (:success_rate, -20), (:success_rate, 20),
+]
+
+test "each variant has its own suggested order, and is tried with the planner's" {
+  set_time_limit(3m)
+  (tab, current, _) = open_sample(each(0..3))
+  expect numbers(tab, "#variants > p") == [current.outcome.order]
+  for row, (lever, shift) in variants {
+    position = min(lever.position(current.scenario) + shift, lever.most)
+    varied = Projection(lever.moved(current.scenario, position))
+    cell = "#variants tbody tr:nth-child({row + 1}) td:nth-child"
+    expect numbers(tab, "{cell}(2)") == [varied.suggested_order]
+    expect numbers(tab, "{cell}(3)") == in_cell(varied.outcome_of(current.outcome.order))
+  }
+}
+
+test "the ledger and its download are of the chosen order" {
+  set_time_limit(3m)
+  (tab, current, _) = open_sample(each(0..3))
+  expect numbers(tab, "#ledger > p")[0] == current.outcome.order
+  tab.click("Download as CSV")
+  text = tab.downloads()[0].text()
+  for i, year in current.outcome.years {
+    row: List<Int> = [
+      2027 + i,
+      year.opening,
+      year.arrivals,
+      year.issued,
+      year.closing,
+      year.needed,
+      year.unmet,
+      year.returned,
+    ]
+    expect numbers(tab, "#ledger tbody tr:nth-child({i + 1}) td") == row
+    expect text.lines()[i + 1] == row.map(it => "{it}").join(",")
+  }
+}
