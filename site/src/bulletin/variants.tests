@@ -37,3 +37,9 @@ test "the bars share one scale, on which the worst shortage fills its half" {
   later_wear = position(tab, "#variants tbody tr:nth-child(2) .left-over", "width")
   expect later_wear == 50.0 * 16_755.0 / 23_717.0
 }
+
+test "a shortage runs left from the middle, and a leftover runs right" {
+  tab = open_tab("/")
+  expect position(tab, "#variants tbody tr:nth-child(1) .unmet", "x") == 0.0
+  expect position(tab, "#variants tbody tr:nth-child(2) .left-over", "x") == 50.0
+}
