@@ -122,3 +122,14 @@ test "a reset's Undo is withdrawn once another tab has swapped the pinned scenar
   expect not first.is_visible("Undo")
   expect first.value(wear) == "7"
 }
+
+test "undoing a reset keeps the edits that were made since" {
+  tab = open_tab("/")
+  tab.type(wear, "7")
+  tab.click("Reset")
+  tab.type("Back in stock after", "3")
+  tab.type("Size of the order", "51000")
+  tab.click("Undo")
+  expect tab.value(wear) == "7"
+  expect tab.value("Back in stock after") == "3" and tab.value("Boards to order") == "51000"
+}
