@@ -7,6 +7,7 @@ import ./model/levers { Lever }
 import ./model/pinning { Plan }
 import ./model/projection { Projection }
 import ./model/scenario { OrderChoice, Scenario, principal }
+import ./model/undo { undone }
 import ./model/years { PastYear }
 
 pub var changes_by_other_tabs = 0
@@ -37,7 +38,7 @@ pub action reset() {
   before = @current
   change_current(it => it = principal)
   if await toasts.show_with_button("The assumptions, order and source data were reset.", "Undo") {
-    change_current(it => it = before)
+    change_current(it => it = undone(before, principal, it))
   }
 }
 

@@ -29,6 +29,15 @@ pub fn Lever.position(self, scenario: Scenario) -> Int {
   }
 }
 
+// The assumption itself. Two of them count tenths of a percent, which their sliders don't.
+pub spec fn Lever.exact(self, scenario: Scenario) -> Int {
+  match self {
+    :return_rate => scenario.refurbishment.return_rate.units
+    :success_rate => scenario.refurbishment.success_rate.units
+    else => @position(scenario)
+  }
+}
+
 pub fn Lever.moved(self, scenario: Scenario, position: Int) -> Scenario {
   require @least <= position <= @most
   claim never panics
