@@ -1,7 +1,10 @@
 // Taking back one step, when the planner may have changed other things since.
+import ./curves { Failures }
+import ./fleet { Fleet }
 import ./levers { Lever }
 import ./scenario { Scenario }
-import ./years { PastYear, first_year }
+import ./stock { Refurbishment }
+import ./years { PastYear, first_year, past_year_count }
 
 // What becomes of `now`, if the step that led from `before` to `after` is taken back.
 pub fn undone(before: Scenario, after: Scenario, now: Scenario) -> Scenario {
@@ -17,7 +20,32 @@ pub fn undone(before: Scenario, after: Scenario, now: Scenario) -> Scenario {
     }
   }
 
-  before
+  versions = Versions { before, after, now }
+  Scenario {
+    fleet: Fleet {
+      batches: List.filled_by(past_year_count, i => versions.pick(it => it.fleet.batches[i])),
+      failures: Failures {
+        early_rate: versions.pick(it => it.fleet.failures.early_rate),
+        wear_age: versions.pick(it => it.fleet.failures.wear_age),
+        wear_years: versions.pick(it => it.fleet.failures.wear_years),
+        worn_rate: versions.pick(it => it.fleet.failures.worn_rate),
+      },
+      median_life: versions.pick(it => it.fleet.median_life),
+    },
+    sales: List.filled_by(past_year_count, i => versions.pick(it => it.sales[i])),
+    refurbishment: Refurbishment {
+      return_rate: versions.pick(it => it.refurbishment.return_rate),
+      success_rate: versions.pick(it => it.refurbishment.success_rate),
+      turnaround: versions.pick(it => it.refurbishment.turnaround),
+    },
+    order: versions.pick(it => it.order),
+  }
+}
+
+type Versions { before: Scenario, after: Scenario, now: Scenario }
+
+fn Versions.pick<T: Equal + Copy + Owned>(self, figure: fn(Scenario) -> T) -> T {
+  if figure(@now) == figure(@after) { figure(@before) } else { figure(@now) }
 }
 
 // Each thing in a scenario that can be changed by itself.
