@@ -71,3 +71,13 @@ test "the largest figures can be pasted, with commas, under harsh assumptions" {
   expect tab.texts(css("#order b")) == ["152,745,423", "50,000,000"]
   expect tab.texts(css("#figure-1 .tick")).last() == "80.0m"
 }
+
+test "finishing a cell keeps what another tab has entered beside it" {
+  set_time_limit(3m)
+  (first, second) = (open_tab("/"), open_tab("/"))
+  first.double_click(cell("2,800"))
+  first.type(css("#source input"), "7777")
+  retype(second, "2,127", "9000")
+  first.press("enter")
+  expect rows_of(first, "#source")[14].starts_with("2026 | 7,777 | 9,000 |")
+}
