@@ -81,3 +81,24 @@ test "finishing a cell keeps what another tab has entered beside it" {
   first.press("enter")
   expect rows_of(first, "#source")[14].starts_with("2026 | 7,777 | 9,000 |")
 }
+
+test "a cell changes only its own figure, whatever happened while it was open" {
+  set_time_limit(5m)
+  tab = open_tab("/")
+  tab.click("Pin this scenario")
+  tab.click(cell("2,400"))
+  tab.paste(css("#source [role='grid']"), "7001\t8002")
+  column = each(0, 1)
+  figures = css("#source td:is(:nth-child(2), :nth-child(3))")
+
+  // A mistyped figure keeps its cell open when the focus leaves.
+  tab.double_click(cell(["7,001", "8,002"][column]))
+  tab.type(css("#source input"), "555x")
+  tab.click(each("Reset", "Swap with pinned"))
+  var expected = tab.texts(figures)
+  expected[column] = "555"
+
+  tab.type(css("#source input"), "555")
+  tab.press("enter")
+  expect tab.texts(figures) == expected
+}
