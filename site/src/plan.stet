@@ -2,13 +2,11 @@
 // the browser, and any step that throws one away offers to bring it back.
 import storage
 import widgets/toasts
-import ./model/fleet { YearlyFigure }
 import ./model/levers { Lever }
 import ./model/pinning { Plan }
 import ./model/projection { Projection }
-import ./model/scenario { OrderChoice, Scenario, principal }
+import ./model/scenario { Correction, OrderChoice, Scenario, principal }
 import ./model/undo { undone }
-import ./model/years { PastYear }
 
 pub var changes_by_other_tabs = 0
 live saved = storage.slot("plan", Plan(principal), on.outside_change: @changes_by_other_tabs += 1)
@@ -28,8 +26,10 @@ pub fn move_lever(lever: Lever, position: Int) {
 
 pub fn choose_order(order: OrderChoice) { change_current(it => it.order = order) }
 
-pub fn record_year(year: PastYear, installed: YearlyFigure, sold: YearlyFigure) {
-  change_current(it => it.record_year(year, installed, sold))
+pub fn correct(corrections: [Correction]) {
+  change_current(it => {
+    for correction in corrections { it.correct(correction) }
+  })
 }
 
 pub action reset() {

@@ -2,7 +2,7 @@ import fields
 import extra/data_table
 import extra/data_table/grid
 import ../model/fleet { YearlyFigure }
-import ../model/scenario { Scenario }
+import ../model/scenario { Correction, Scenario }
 import ../model/years { PastYear }
 import ../plan
 import ../wording
@@ -40,7 +40,7 @@ pub view SourceData() {
   live cursor = grid.cursor(
     @table,
     can_edit: (_, field) => field is "installed" | "sold",
-    on.edit: for change in value { save(change.after) },
+    on.edit: plan.correct(corrections_in(value)),
   )
 
   <section id="source">
@@ -88,6 +88,23 @@ fn past_rows(scenario: Scenario) -> List<PastRow> {
   })
 }
 
-fn save(row: PastRow) {
-  plan.record_year(row.year, row.installed.count, row.sold.count)
+// An edit's other fields are as they were when its cell was opened, and may be out of date.
+fn corrections_in(changes: [grid.Edit<PastRow>]) -> List<Correction> {
+  var corrections = List<Correction>()
+  for change in changes {
+    row = change.after
+    if change.fields.has("installed") {
+      corrections.push(Correction {
+        year: row.year,
+        measure: :installed,
+        count: row.installed.count,
+      })
+    }
+
+    if change.fields.has("sold") {
+      corrections.push(Correction { year: row.year, measure: :sold, count: row.sold.count })
+    }
+  }
+
+  corrections
 }

@@ -25,25 +25,28 @@ pub data Scenario {
 
 pub Scenario is Json
 
-pub fn Scenario.record_year(
-  edit self,
-  year: PastYear,
-  installed: YearlyFigure,
-  sold: YearlyFigure,
-) {
+pub type Measure = installed | sold
+
+// A new figure for one cell of the source data.
+pub data Correction { year: PastYear, measure: Measure, count: YearlyFigure }
+
+pub fn Scenario.correct(edit self, correction: Correction) {
   claim every i, batch in @fleet.batches {
-    if batch.year == year {
-      batch.installed == installed and @sales[i] == sold
-    } else {
-      batch == (old @fleet.batches)[i] and @sales[i] == (old @sales)[i]
-    }
+    is_installed = batch.year == correction.year and correction.measure == :installed
+    is_sold = batch.year == correction.year and correction.measure == :sold
+    batch.installed
+        == (if is_installed { correction.count } else { (old @fleet.batches)[i].installed })
+      and @sales[i] == (if is_sold { correction.count } else { (old @sales)[i] })
   }
 
   claim @fleet.failures == old @fleet.failures and @fleet.median_life == old @fleet.median_life
   claim @refurbishment == old @refurbishment and @order == old @order
 
-  @fleet.batches[year - first_year].installed = installed
-  @sales[year - first_year] = sold
+  row = correction.year - first_year
+  match correction.measure {
+    :installed => @fleet.batches[row].installed = correction.count
+    :sold => @sales[row] = correction.count
+  }
 }
 
 // These figures are invented. Installations peak in 2019, so the largest batches are about to wear.
