@@ -133,3 +133,13 @@ test "undoing a reset keeps the edits that were made since" {
   expect tab.value(wear) == "7"
   expect tab.value("Back in stock after") == "3" and tab.value("Boards to order") == "51000"
 }
+
+test "Undo doesn't overwrite a pin that this tab has yet to hear of" {
+  tab = open_tab("/")
+  tab.click("Pin this scenario")
+  theirs = (tab.stored(:local, "plan") else "").replace(`"wear_age":9`, `"wear_age":4`)
+  tab.click("Unpin")
+  tab.store(:local, "plan", theirs, is_heard: false)
+  tab.click("Undo")
+  expect tab.value(wear) == "4" and tab.is_visible("Pinned. Now change an assumption or the order.")
+}
