@@ -1,4 +1,5 @@
-import test_tabs { css, open_tab }
+import json
+import test_tabs { BrowserTab, css, open_tab }
 import ./charts/reading { dot }
 
 with test_tabs
@@ -142,4 +143,34 @@ test "Undo doesn't overwrite a pin that this tab has yet to hear of" {
   tab.store(:local, "plan", theirs, is_heard: false)
   tab.click("Undo")
   expect tab.value(wear) == "4" and tab.is_visible("Pinned. Now change an assumption or the order.")
+}
+
+// Another tab moves a slider and pins the result, and this one isn't told.
+fn change_unheard(tab: BrowserTab) {
+  var theirs = json.decode<Plan>(tab.stored(:local, "plan") else "")
+  theirs.change_current(it => it = Lever.turnaround.moved(it, 3))
+  _ = theirs.replace_pinned(theirs.current)
+  tab.store(:local, "plan", json.encode(theirs), is_heard: false)
+}
+
+test "no Undo changes a plan that another tab has saved since" {
+  set_time_limit(3m)
+  tab = open_tab("/")
+  tab.click("Pin this scenario")
+  tab.type(wear, "7")
+  tab.click(each("Reset", "Unpin", "Pin this scenario"))
+  change_unheard(tab)
+  theirs = tab.stored(:local, "plan")
+  tab.click("Undo")
+  expect tab.stored(:local, "plan") == theirs
+  expect tab.has_text(css(".toast"), "another tab has changed the plan")
+}
+
+test "undoing a reset brings back all that it threw away, even what this tab hadn't heard of" {
+  tab = open_tab("/")
+  tab.type(wear, "7")
+  change_unheard(tab)
+  tab.click("Reset")
+  tab.click("Undo")
+  expect tab.value(wear) == "7" and tab.value("Back in stock after") == "3"
 }
