@@ -8,8 +8,8 @@ import ./model/projection { Projection }
 import ./model/scenario { Correction, OrderChoice, Scenario, principal }
 import ./model/undo { undone }
 
-pub var changes_by_other_tabs = 0
-live saved = storage.slot("plan", Plan(principal), on.outside_change: @changes_by_other_tabs += 1)
+var withdrawals = 0
+live saved = storage.slot("plan", Plan(principal), on.outside_change: withdraw_undo())
 
 pub live current = @saved.value.current
 pub live projected = Projection(@current)
@@ -35,9 +35,10 @@ pub fn correct(corrections: [Correction]) {
 pub action reset() {
   restart if running
 
+  @saved.read_again()
   before = @current
   change_current(it => it = principal)
-  if await toasts.show_with_button("The assumptions, order and source data were reset.", "Undo") {
+  if await offer_undo("The assumptions, order and source data were reset.") {
     change_current(it => it = undone(before, principal, it))
   }
 }
@@ -53,9 +54,7 @@ action replace_pinned(next: Scenario?, notice: Text) {
 
   before = @saved.change(it => it.replace_pinned(next))
   if before is none { return }
-  if await toasts.show_with_button(notice, "Undo") {
-    _ = @saved.change(it => it.replace_pinned(before))
-  }
+  if await offer_undo(notice) { _ = @saved.change(it => it.replace_pinned(before)) }
 }
 
 pub fn swap_with_pinned() {
@@ -63,9 +62,26 @@ pub fn swap_with_pinned() {
   @saved.change(it => it.swap())
 }
 
+// Returns true if the planner presses Undo while it's still safe.
+fn offer_undo(notice: Str) -> Bool {
+  offered_at = @withdrawals
+  is_pressed = await race(
+    () => await toasts.show_with_button(notice, "Undo"),
+    () => {
+      await until @withdrawals != offered_at
+      false
+    },
+  )
+
+  if not is_pressed { return false }
+
+  // The news of another tab's change can come late.
+  @saved.read_again()
+  if @withdrawals == offered_at { return true }
+  toasts.show("That can’t be undone now, since another tab has changed the plan.", kind: :warning)
+  false
+}
+
 // After a swap or another tab's change, an Undo that's still on offer would overwrite the wrong
 // scenario.
-pub fn withdraw_undo() {
-  reset.stop()
-  replace_pinned.stop()
-}
+fn withdraw_undo() { @withdrawals += 1 }

@@ -174,3 +174,18 @@ test "undoing a reset brings back all that it threw away, even what this tab had
   tab.click("Undo")
   expect tab.value(wear) == "7" and tab.value("Back in stock after") == "3"
 }
+
+test "when the storage is full, the page says so, and Undo still has the unsaved work" {
+  set_time_limit(3m)
+  tab = open_tab("/")
+  tab.type(wear, "5")
+  tab.set_storage_full(true)
+  tab.click("Pin this scenario")
+  tab.type(wear, "7")
+  expect tab.has_text(css("body"), "Your changes couldn't be saved on this device.")
+  tab.click(each("Reset", "Unpin"))
+  tab.click("Undo")
+  expect tab.value(wear) == "7"
+  tab.click("Swap with pinned")
+  expect tab.value(wear) == "5"
+}

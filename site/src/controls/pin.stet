@@ -3,13 +3,6 @@ import ../plan
 import ../wording { boards, fate }
 
 pub view Pin() {
-  // It's here because only this view may reach the action that replaces the pinned scenario.
-  task withdraw_stale_undo {
-    restart on plan.changes_by_other_tabs
-
-    plan.withdraw_undo()
-  }
-
   <div id="pin" class="screen-only" tabindex="-1">
     <p role="status">
       match plan.pinned {

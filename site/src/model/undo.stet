@@ -20,7 +20,7 @@ pub fn undone(before: Scenario, after: Scenario, now: Scenario) -> Scenario {
     }
   }
 
-  versions = Versions { before, after, now }
+  versions = Versions { before, after, now: copy now }
   Scenario {
     fleet: Fleet {
       batches: List.filled_by(past_year_count, i => versions.pick(it => it.fleet.batches[i])),
