@@ -102,3 +102,14 @@ test "a cell changes only its own figure, whatever happened while it was open" {
   tab.press("enter")
   expect tab.texts(figures) == expected
 }
+
+test "a paste in the wrong column can be undone" {
+  set_time_limit(3m)
+  tab = open_tab("/")
+  retype(tab, "2,400", "7777")
+  tab.click(cell("7,777"))
+  tab.paste(css("#source [role='grid']"), "2012\t500\n2013\t600")
+  expect tab.is_visible("2,012 installed in 2012")
+  tab.click("Undo")
+  expect tab.is_visible("7,777 installed in 2012")
+}

@@ -61,3 +61,11 @@ test "the slider catches up with a figure that was past its end, once the end ha
   tab.type("Wear sets in after", "5")
   expect tab.value("Size of the order") == "90000"
 }
+
+test "the planner's own figure can be brought back after she chooses another order" {
+  tab = open_tab("/")
+  enter_order(tab, "51234")
+  tab.click("The suggested order")
+  tab.click("Undo")
+  expect tab.value("Boards to order") == "51234" and tab.is_checked("My own figure")
+}
