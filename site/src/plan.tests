@@ -1,6 +1,7 @@
 import json
 import test_tabs { BrowserTab, css, open_tab }
 import ./charts/reading { dot }
+import ./samples { open_sample }
 
 with test_tabs
 
@@ -145,9 +146,11 @@ test "Undo doesn't overwrite a pin that this tab has yet to hear of" {
   expect tab.value(wear) == "4" and tab.is_visible("Pinned. Now change an assumption or the order.")
 }
 
+fn saved_plan(tab: BrowserTab) -> Plan { json.decode<Plan>(tab.stored(:local, "plan") else "") }
+
 // Another tab moves a slider and pins the result, and this one isn't told.
 fn change_unheard(tab: BrowserTab) {
-  var theirs = json.decode<Plan>(tab.stored(:local, "plan") else "")
+  var theirs = saved_plan(tab)
   theirs.change_current(it => it = Lever.turnaround.moved(it, 3))
   _ = theirs.replace_pinned(theirs.current)
   tab.store(:local, "plan", json.encode(theirs), is_heard: false)
@@ -188,4 +191,42 @@ test "when the storage is full, the page says so, and Undo still has the unsaved
   expect tab.value(wear) == "7"
   tab.click("Swap with pinned")
   expect tab.value(wear) == "5"
+}
+
+fn paste_over_all(tab: BrowserTab) {
+  tab.click(css("#source td", text: "2012"))
+  tab.press("right")
+  tab.paste(css("#source [role='grid']"), "901\t81\n".repeat(15))
+}
+
+test "every step that throws the planner's figures away can be undone exactly" {
+  set_time_limit(5m)
+  (tab, _, _) = open_sample(0)
+  before = saved_plan(tab)
+  step = each(
+    "paste",
+    "The suggested order",
+    "Past sales, extended",
+    "Reset",
+    "Unpin",
+    "Pin this scenario",
+  )
+  if step == "paste" { paste_over_all(tab) } else { tab.click(step) }
+  expect saved_plan(tab) != before
+  tab.click("Undo")
+  expect saved_plan(tab) == before
+}
+
+test "a reset can still be undone after a paste" {
+  set_time_limit(3m)
+  (tab, _, _) = open_sample(0)
+  before = saved_plan(tab)
+  tab.click("Reset")
+  paste_over_all(tab)
+  for _ in 0..2 {
+    tab.press("F8")
+    tab.press("enter")
+  }
+
+  expect saved_plan(tab) == before
 }
