@@ -1,12 +1,13 @@
 // The scenario that the planner is working on, and the one that she has pinned. Both are kept in
-// the browser, and any step that throws one away offers to bring it back.
+// the browser, and any step that throws her work away offers to bring it back.
 import storage
 import widgets/toasts
 import ./model/levers { Lever }
 import ./model/pinning { Plan }
 import ./model/projection { Projection }
-import ./model/scenario { Correction, OrderChoice, Scenario, principal }
+import ./model/scenario { Correction, OrderChoice, OwnOrder, Scenario, principal }
 import ./model/undo { undone }
+import ./wording { boards }
 
 var withdrawals = 0
 live saved = storage.slot("plan", Plan(principal), on.outside_change: withdraw_undo())
@@ -24,10 +25,39 @@ pub fn move_lever(lever: Lever, position: Int) {
   change_current(it => it = lever.moved(it, position))
 }
 
-pub fn choose_order(order: OrderChoice) { change_current(it => it.order = order) }
+pub fn choose_order(order: OrderChoice) {
+  @saved.read_again()
+  before = @current.order
+  change_current(it => it.order = order)
+  if order is :own(_) {
+    offer_own_order.stop()
+  } else if before is :own(count) {
+    offer_own_order(count)
+  }
+}
 
-pub fn correct(corrections: [Correction]) {
-  change_current(it => {
+// This stays on offer while she tries both of the other orders, but not once she has a new figure.
+action offer_own_order(count: OwnOrder) {
+  restart if running
+
+  if await offer_undo("Your own figure of {boards(count)} was dropped.") {
+    change_current(it => it.order = :own(count))
+  }
+}
+
+// Only a paste can change several cells at once.
+pub fn correct(corrections: List<Correction>) {
+  if corrections.size > 1 {
+    paste(corrections)
+  } else if corrections.first() is some(only) {
+    change_current(it => it.correct(only))
+  }
+}
+
+action paste(corrections: List<Correction>) {
+  restart if running
+
+  await change_with_undo("The paste replaced {corrections.size} figures.", it => {
     for correction in corrections { it.correct(correction) }
   })
 }
@@ -35,12 +65,18 @@ pub fn correct(corrections: [Correction]) {
 pub action reset() {
   restart if running
 
+  // What these two offer to undo is about to be reset anyway.
+  offer_own_order.stop()
+  paste.stop()
+  await change_with_undo("The assumptions, order and source data were reset.", it => it = principal)
+}
+
+fn change_with_undo(notice: Str, change: pure fn(edit Scenario)) {
   @saved.read_again()
   before = @current
-  change_current(it => it = principal)
-  if await offer_undo("The assumptions, order and source data were reset.") {
-    change_current(it => it = undone(before, principal, it))
-  }
+  change_current(change)
+  after = @current
+  if await offer_undo(notice) { change_current(it => it = undone(before, after, it)) }
 }
 
 pub fn pin() {

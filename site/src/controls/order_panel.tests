@@ -69,3 +69,17 @@ test "the planner's own figure can be brought back after she chooses another ord
   tab.click("Undo")
   expect tab.value("Boards to order") == "51234" and tab.is_checked("My own figure")
 }
+
+test "her own figure stays on offer through both other orders, until she enters a new one" {
+  tab = open_tab("/")
+  enter_order(tab, "51234")
+  tab.click("The suggested order")
+  tab.click("Past sales, extended")
+  tab.click("Undo")
+  expect tab.value("Boards to order") == "51234"
+
+  tab.click("The suggested order")
+  expect tab.has_text(css(".toast"), "Your own figure of 51,234 boards was dropped.")
+  enter_order(tab, "52000")
+  expect not tab.is_visible("Undo")
+}
