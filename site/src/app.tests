@@ -28,3 +28,14 @@ test "clicking and typing at random breaks nothing" {
   tab.run_random_steps(80)
   expect tab.count(css(".plot")) == 3
 }
+
+test "on a narrow screen, the drawer doesn't hide the source data's current cell" {
+  set_time_limit(3m)
+  tab = open_tab("/")
+  tab.resize(700, 600)
+  tab.focus("Download as CSV")
+  tab.press("tab")
+  for _ in 0..14 { tab.press("down") }
+  expect not tab.bounding_box(css("#source td", text: "2026"))
+    .overlaps(tab.bounding_box(css("aside")))
+}
