@@ -39,3 +39,21 @@ test "on a narrow screen, the drawer doesn't hide the source data's current cell
   expect not tab.bounding_box(css("#source td", text: "2026"))
     .overlaps(tab.bounding_box(css("aside")))
 }
+
+test "whatever Tab reaches can be seen above the drawer, whether that's open or shut" {
+  set_time_limit(5m)
+  tab = open_tab("/")
+  tab.resize(390, 700)
+  if each(false, true) { tab.click(css("#drawer")) }
+  tab.focus("5,600 installed in 2025")
+  while not tab.is_focused("Print this bulletin") {
+    tab.press("tab")
+    current_cell = tab.attribute(css(":focus"), "aria-activedescendant")
+    box = tab.bounding_box(css(current_cell.map(id => "[id='{id}']") else ":focus"))
+    drawer_top = tab.bounding_box(css("aside")).y
+    in_sight = min(box.y + box.height, drawer_top) - max(box.y, 0.0)
+
+    // A chart or a table may be too tall to show whole.
+    expect in_sight >= min(box.height, 30.0)
+  }
+}
