@@ -44,8 +44,10 @@ main { padding: 0 var(--page-margin) 4rem }
 
 .note { max-width: 48rem; color: var(--muted-foreground); font-size: 0.8rem; line-height: 1.4 }
 
-/* The end of the page can be scrolled clear of the open drawer. */
+/* The focus is scrolled clear of the drawer, and so can the end of the page be. */
 @media (width < 56rem) {
+  html { --drawer-height: 3rem; scroll-padding-bottom: var(--drawer-height) }
+  html:has(aside.open) { --drawer-height: calc(38dvh + 3rem) }
   main:has(aside.open) { padding-bottom: 50dvh }
   .toasts { --toasts-inset: auto 1rem 4rem auto }
 }

@@ -61,7 +61,7 @@ pub view SourceData() {
         </p>
       </div>
       <div>
-        <grid.Grid table={@table} cursor={@cursor} label="Source data" style.max-height="48rem">
+        <grid.Grid table={@table} cursor={@cursor} label="Source data" class="past-years">
           view cell(row, field) {
             match field {
               "year" => <strong>{row.year}</strong>
