@@ -230,3 +230,16 @@ test "a reset can still be undone after a paste" {
 
   expect saved_plan(tab) == before
 }
+
+test "the planner is told when her saved plan can't be read, and its text is kept" {
+  set_time_limit(3m)
+  notice = "Your saved plan couldn’t be read, so these are the invented figures."
+  (tab, _, _) = open_sample(0)
+  expect not tab.is_visible(notice)
+  damaged = (tab.stored(:local, "plan") else "").replace(`"turnaround":1`, `"turnaround":4`)
+  tab.store(:local, "plan", damaged)
+  tab.reload()
+  expect tab.is_visible(notice)
+  tab.type(wear, "7")
+  expect not tab.is_visible(notice) and tab.stored(:local, "plan.unread") == damaged
+}
