@@ -32,6 +32,11 @@ view Page() {
   <main>
     <Assumptions/>
     <div class="report">
+      if plan.is_unreadable {
+        <p role="alert" class="danger">
+          "Your saved plan couldn’t be read, so these are the invented figures."
+        </p>
+      }
       <MainPoints/>
       <BatchPicker/>
       <div class="figures">

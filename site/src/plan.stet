@@ -17,6 +17,7 @@ pub live projected = Projection(@current)
 pub live pinned = @saved.value.pinned.map(it => Projection(it))
 pub live is_pinned = @saved.value.pinned == @current
 pub live is_untouched = @current == principal
+pub live is_unreadable = @saved.is_unreadable
 
 // Every edit has to go through here, where it can't reach the pinned scenario.
 fn change_current(change: pure fn(edit Scenario)) { @saved.change(it => it.change_current(change)) }
