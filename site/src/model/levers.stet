@@ -42,8 +42,9 @@ pub fn Lever.moved(self, scenario: Scenario, position: Int) -> Scenario {
   require @least <= position <= @most
   claim never panics
   claim @position(result) == position
+  claim @exact(result) == if @unit == :percent { position * 10 } else { position }
   claim every other: Lever {
-    other == self or other.position(result) == other.position(scenario)
+    other == self or other.exact(result) == other.exact(scenario)
   }
 
   claim result.fleet.batches == scenario.fleet.batches and result.sales == scenario.sales
