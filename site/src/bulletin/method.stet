@@ -36,7 +36,8 @@ pub view Method() {
       </Topic>
       <Topic title="Limitations">
         "These are expected values in whole boards, with no margin for chance, or for boards that "
-        "spoil in storage. Use the variants to judge how much to add."
+        "spoil in storage. Use the variants to judge how much to add. Each batch’s demand is rounded "
+        "by itself, so a year’s total can be out by nearly eight boards, which matters for a small fleet."
       </Topic>
     </dl>
     <div class="screen-only">
