@@ -16,8 +16,9 @@ import ./controls/pin { Pin }
 import ./model/pinning { Plan }
 import ./plan
 
-// No handler can save a plan except by Plan's own methods, and only the Pin panel can reach the two
-// that change the pinned scenario.
+// Only these three functions can save a plan, and only the Pin panel can reach the two methods that
+// change the pinned scenario. The three could still save a whole new Plan, which only tests rule
+// out.
 claim never uses Storage.set except [
   plan.change_current,
   plan.replace_pinned,
