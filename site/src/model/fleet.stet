@@ -60,23 +60,11 @@ pub fn Fleet.demand(self, year: Year) -> Count {
 pub proof fn rounding_costs_half_a_board_a_batch(fleet: Fleet, year: Year) {
   spec unrounded = fleet.batches.sum(batch => fleet.thousandths_needed(batch, year))
   claim (1000 * fleet.demand(year) - unrounded).abs() <= 500 * fleet.batches.size
-
-  rounding_adds_up(fleet, year, fleet.batches.size)
 }
 
 spec fn Fleet.thousandths_needed(self, batch: Batch, year: Year) -> Int {
   if year < batch.year { return 0 }
   @batch_in_service(batch, year) * @failures.rate_at(year - batch.year).units
-}
-
-proof fn rounding_adds_up(fleet: Fleet, year: Year, count: Int) {
-  require 0 <= count <= fleet.batches.size
-
-  spec rounded = fleet.batches[..count].sum(batch => fleet.batch_demand(batch, year))
-  spec unrounded = fleet.batches[..count].sum(batch => fleet.thousandths_needed(batch, year))
-  claim -500 * count <= 1000 * rounded - unrounded <= 500 * count
-
-  if count > 0 { rounding_adds_up(fleet, year, count - 1) }
 }
 
 pub proof fn retired_boilers_stay_retired(fleet: Fleet, batch: Batch, earlier: Year, later: Year) {
