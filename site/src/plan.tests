@@ -217,17 +217,15 @@ test "every step that throws the planner's figures away can be undone exactly" {
   expect saved_plan(tab) == before
 }
 
-test "a reset can still be undone after a paste" {
+test "a reset and a later paste can both be undone, in either order" {
   set_time_limit(3m)
   (tab, _, _) = open_sample(0)
   before = saved_plan(tab)
   tab.click("Reset")
   paste_over_all(tab)
-  for _ in 0..2 {
-    tab.press("F8")
-    tab.press("enter")
-  }
-
+  tab.click(css(".toast:nth-child({each(1, 2)}) button", text: "Undo"))
+  tab.press("F8")
+  tab.press("enter")
   expect saved_plan(tab) == before
 }
 
