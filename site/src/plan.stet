@@ -22,13 +22,18 @@ pub live is_unreadable = @saved.is_unreadable
 // Every edit has to go through here, where it can't reach the pinned scenario.
 fn change_current(change: pure fn(edit Scenario)) { @saved.change(it => it.change_current(change)) }
 
+// Another tab may have saved a scenario that this one isn't showing yet.
+fn newest() -> Scenario {
+  @saved.read_again()
+  @current
+}
+
 pub fn move_lever(lever: Lever, position: Int) {
   change_current(it => it = lever.moved(it, position))
 }
 
 pub fn choose_order(order: OrderChoice) {
-  @saved.read_again()
-  before = @current.order
+  before = newest().order
   change_current(it => it.order = order)
   if order is :own(_) {
     offer_own_order.stop()
@@ -55,12 +60,21 @@ pub fn correct(corrections: List<Correction>) {
   }
 }
 
+var before_paste = principal
+
 action paste(corrections: List<Correction>) {
   restart if running
 
-  await change_with_undo("The paste replaced {corrections.size} figures.", it => {
+  @before_paste = newest()
+  change_current(it => {
     for correction in corrections { it.correct(correction) }
   })
+
+  after = @current
+  if await offer_undo("The paste replaced {corrections.size} figures.") {
+    before = @before_paste
+    change_current(it => it = undone(before, after, it))
+  }
 }
 
 pub action reset() {
@@ -69,15 +83,15 @@ pub action reset() {
   // What these two offer to undo is about to be reset anyway.
   offer_own_order.stop()
   paste.stop()
-  await change_with_undo("The assumptions, order and source data were reset.", it => it = principal)
-}
 
-fn change_with_undo(notice: Str, change: pure fn(edit Scenario)) {
-  @saved.read_again()
-  before = @current
-  change_current(change)
-  after = @current
-  if await offer_undo(notice) { change_current(it => it = undone(before, after, it)) }
+  before = newest()
+  change_current(it => it = principal)
+  if await offer_undo("The assumptions, order and source data were reset.") {
+    change_current(it => it = undone(before, principal, it))
+
+    // If a later paste is undone too, it has to uncover her figures and not the invented ones.
+    @before_paste = undone(before, principal, @before_paste)
+  }
 }
 
 pub fn pin() {
