@@ -22,6 +22,29 @@ test "an order that's sized on past sales runs out early" {
   expect outcome.unmet() == 29_364 and outcome.first_short_year() == 2032
 }
 
+test "a small fleet's fractions of a failure add up to whole boards" {
+  var small = principal
+  for i in 0..15 { small.fleet.batches[i].installed = 80 }
+  small.fleet.failures.wear_age = 16
+  projection = Projection(small)
+  expect projection.demand == [6, 6, 6, 6, 7, 7, 8, 8, 9, 9]
+  expect projection.suggested_order == 60
+}
+
+test "a slowly climbing failure rate loses no demand" {
+  var slow = principal
+  slow.fleet.failures = curves.Failures {
+    early_rate: 0,
+    wear_age: 12,
+    wear_years: 12,
+    worn_rate: 3.5,
+  }
+
+  projection = Projection(slow)
+  expect projection.demand.sum() == 4088
+  expect projection.suggested_order == 3217
+}
+
 test "any figures that can be entered give an order that just lasts" (
   installed: [fleet.YearlyFigure; 15],
   sales: [fleet.YearlyFigure; 15],
