@@ -67,6 +67,24 @@ spec fn Fleet.thousandths_needed(self, batch: Batch, year: Year) -> Int {
   @batch_in_service(batch, year) * @failures.rate_at(year - batch.year).units
 }
 
+// A year's demand is within half a board of the failures expected of its boilers in service.
+pub proof fn rounding_loses_no_demand(fleet: Fleet, year: Year) {
+  spec board = fleet.exact_board()
+  spec expected = fleet.batches.sum(batch => fleet.exact_failures(batch, year))
+  claim 2 * (fleet.demand(year) * board - expected).abs() <= board
+}
+
+// A batch's expected failures, straight from the assumptions. So that nothing is divided, and so
+// nothing can be rounded, one failure counts as `exact_board`.
+spec fn Fleet.exact_failures(self, batch: Batch, year: Year) -> Int {
+  gone = min(max(year - batch.year - @failures.wear_age, 0), @failures.wear_years)
+  to_go = @failures.wear_years - gone
+  @batch_in_service(batch, year)
+    * (@failures.early_rate.units * to_go + @failures.worn_rate.units * gone)
+}
+
+spec fn Fleet.exact_board(self) -> Int { 1000 * @failures.wear_years }
+
 pub proof fn retired_boilers_stay_retired(fleet: Fleet, batch: Batch, earlier: Year, later: Year) {
   require batch.year <= earlier <= later
   claim fleet.batch_in_service(batch, later) <= fleet.batch_in_service(batch, earlier)
