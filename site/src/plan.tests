@@ -14,7 +14,7 @@ test "both scenarios outlast a reload" {
   tab.type("Size of the order", "51000")
   tab.reload()
   expect tab.value(wear) == "7" and tab.value("Boards to order") == "51000"
-  expect dot(tab, 2, "pinned", 2034) == 8313
+  expect dot(tab, 2, "pinned", 2034) == 8334
 }
 
 test "two tabs keep each other's changes" {
@@ -32,7 +32,7 @@ test "a saved plan that breaks the rules is set aside" {
   expect text.contains(good)
   tab.store(:local, "plan", text.replace(good, bad))
   tab.reload()
-  expect tab.texts(css("#suggested-order")) == ["47,373 boards"]
+  expect tab.texts(css("#suggested-order")) == ["47,607 boards"]
 }
 
 test "Reset keeps the pinned scenario, and can be undone" {
@@ -55,7 +55,7 @@ test "a scenario that's unpinned or pinned over can be brought back" {
   tab.type(wear, "7")
   tab.click(each("Unpin", "Pin this scenario"))
   tab.click("Undo")
-  expect dot(tab, 2, "pinned", 2034) == 8313 and tab.value(wear) == "7"
+  expect dot(tab, 2, "pinned", 2034) == 8334 and tab.value(wear) == "7"
 }
 
 test "only the latest of two resets can be undone" {

@@ -3,6 +3,7 @@ import ./model/fleet { Batch }
 import ./model/levers { Lever }
 import ./model/projection { Outcome, Projection }
 import ./model/scenario { Scenario }
+import ./model/years { first_year }
 
 pub fn boards(count: Int) -> Text { counted(count, "board") }
 pub fn repairs(count: Int) -> Text { counted(count, "repair") }
@@ -21,7 +22,7 @@ pub fn setting(lever: Lever, scenario: Scenario) -> Text {
 }
 
 pub fn batch_share(batch: Batch, projection: Projection) -> Text {
-  needed = projection.demand_from(batch)
+  needed = projection.shares()[batch.year - first_year]
   if needed == 0 {
     return "The {batch.year} boilers need no boards over the ten years."
   }

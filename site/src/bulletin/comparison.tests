@@ -12,15 +12,15 @@ test "shortages and leftovers are compared, and each order is tried on both scen
   tab.type("Size of the order", "60000")
 
   expect rows_of(tab, "#bets") == [
-    "Pinned order: 50,000 boards | 2,627 left over | 12,932 unmet from 2035",
-    "Current order: 60,000 boards | 12,627 left over | 2,932 unmet from 2036",
+    "Pinned order: 50,000 boards | 2,393 left over | 13,252 unmet from 2035",
+    "Current order: 60,000 boards | 12,393 left over | 3,252 unmet from 2036",
   ]
   expect rows_of(tab, "#differences") == [
-    "Boards needed | 62,932 | 62,932 | 0",
-    "Suggested order | 47,373 | 62,932 | +15,559",
+    "Boards needed | 63,252 | 63,252 | 0",
+    "Suggested order | 47,607 | 63,252 | +15,645",
     "Your order | 50,000 | 60,000 | +10,000",
-    "Repairs unmet | 0 | 2,932 | +2,932",
-    "Boards left over | 2,627 | 0 | −2,627",
+    "Repairs unmet | 0 | 3,252 | +3,252",
+    "Boards left over | 2,393 | 0 | −2,393",
     "Failed boards sent back | 70% | 0% | ",
   ]
 }
@@ -32,5 +32,5 @@ test "an order can run short and still leave boards over, when refurbished ones 
   tab.type("Returns that can be refurbished", "100")
   tab.type("Size of the order", "10000")
   tab.click("Pin this scenario")
-  expect rows_of(tab, "#bets")[0].ends_with("| 37,253 unmet from 2027, and 1,974 left over")
+  expect rows_of(tab, "#bets")[0].ends_with("| 37,322 unmet from 2027, and 1,972 left over")
 }

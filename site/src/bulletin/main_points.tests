@@ -4,11 +4,11 @@ with test_tabs
 
 test "the main points set the suggested order against one from past sales" {
   expect open_tab("/").texts(css("#main-points dd")) == [
-    "47,373 boards",
+    "47,607 boards",
     "The smallest order that meets every repair to the end of 2036.",
-    "62,932 repairs",
-    "Refurbishment adds 15,559 boards to stock, if every repair is made.",
+    "63,252 repairs",
+    "Refurbishment adds 15,645 boards to stock, if every repair is made.",
     "24,186 boards",
-    "That runs short in 2032, and leaves 29,364 repairs unmet.",
+    "That runs short in 2032, and leaves 29,686 repairs unmet.",
   ]
 }

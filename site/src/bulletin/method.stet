@@ -34,10 +34,15 @@ pub view Method() {
         "A straight line is fitted to the five years of sales before {order_year}. Its order is the "
         "smallest that would last if demand followed that line, with the same refurbishment."
       </Topic>
+      <Topic title="Rounding">
+        "A year’s expected failures are added up and rounded once, so its demand is within half a "
+        "board of them. Each batch gets the whole part of its own, and the remaining boards go to the "
+        "largest fractions, the older batch first on a tie. Boilers in service, returns and "
+        "refurbished boards round down."
+      </Topic>
       <Topic title="Limitations">
         "These are expected values in whole boards, with no margin for chance, or for boards that "
-        "spoil in storage. Use the variants to judge how much to add. Each batch’s demand is rounded "
-        "by itself, so a year’s total can be out by nearly eight boards, which matters for a small fleet."
+        "spoil in storage. Use the variants to judge how much to add."
       </Topic>
     </dl>
     <div class="screen-only">

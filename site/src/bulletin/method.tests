@@ -12,9 +12,14 @@ test "the method quotes the assumptions as they stand" {
   expect topics[2].contains("70% are sent back, and 40% of those return to stock 2 years later")
 }
 
+test "the note on rounding says how far out a year's demand can be" {
+  expect open_tab("/")
+    .has_text(css("#method"), "rounded once, so its demand is within half a board")
+}
+
 test "a printout has the report, and not the sliders" {
   tab = open_tab("/")
   expect tab.is_visible("Wear sets in after")
   tab.set_printing(true)
-  expect tab.is_visible("47,373 boards") and not tab.is_visible("Wear sets in after")
+  expect tab.is_visible("47,607 boards") and not tab.is_visible("Wear sets in after")
 }

@@ -13,16 +13,16 @@ fn retype(tab: BrowserTab, was: Str, now: Str) {
 
 test "past sales are listed beside what the model would have needed" {
   tab = open_tab("/")
-  expect tab.texts(css("#source td .muted")).last() == "2,148"
+  expect tab.texts(css("#source td .muted")).last() == "2,160"
   expect tab.texts(css("#fit"))
-    == ["Over these years, the model needs 12,682 boards, against 12,685 sold."]
+    == ["Over these years, the model needs 12,712 boards, against 12,685 sold."]
 }
 
 test "an edited installation changes the order, and not the pinned scenario" {
   tab = open_tab("/")
   tab.click("Pin this scenario")
   retype(tab, "41,200", "60000")
-  expect tab.texts(css("#suggested-order")) == ["51,310 boards"]
+  expect tab.texts(css("#suggested-order")) == ["51,565 boards"]
   expect tab.is_visible("60,000 installed in 2019")
   expect rows_of(tab, "#differences").last() == "Boilers installed | 249,500 | 268,300 | +18,800"
 }
@@ -39,15 +39,15 @@ test "edited sales change the trend's order alone" {
   tab = open_tab("/")
   retype(tab, "2,127", "9000")
   points = tab.texts(css("#main-points dd"))
-  expect points[0] == "47,373 boards"
-  expect points[4..] == ["113,312 boards", "That lasts, and leaves 65,939 boards over."]
+  expect points[0] == "47,607 boards"
+  expect points[4..] == ["113,312 boards", "That lasts, and leaves 65,705 boards over."]
 }
 
 test "a figure that's out of range is refused" {
   set_time_limit(3m)
   tab = open_tab("/")
   retype(tab, "41,200", each("-1", "5000001", "many", "1,5", ""))
-  expect tab.texts(css("#suggested-order")) == ["47,373 boards"]
+  expect tab.texts(css("#suggested-order")) == ["47,607 boards"]
 }
 
 test "with no boilers at all, the page says that nothing is needed" {
@@ -68,7 +68,7 @@ test "the largest figures can be pasted, with commas, under harsh assumptions" {
   tab.type("Failed boards sent back", "0")
   tab.click(cell("2,400"))
   tab.paste(css("#source [role='grid']"), "5,000,000\t5,000,000\n".repeat(15))
-  expect tab.texts(css("#order b")) == ["152,745,423", "50,000,000"]
+  expect tab.texts(css("#order b")) == ["152,785,346", "50,000,000"]
   expect tab.texts(css("#figure-1 .tick")).last() == "80.0m"
 }
 

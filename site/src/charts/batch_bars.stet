@@ -1,5 +1,6 @@
 // Bars that are stacked by installation year, with the oldest batch at the bottom.
 import ../model/fleet { Batch }
+import ../model/percent { Count }
 import ../model/years { PastYear, Year, all_years, first_year, past_year_count }
 import ../spotlight
 import ./scale { Scale }
@@ -8,13 +9,15 @@ const bar_share = 0.84
 
 pub data Segment { year: Year, batch_year: PastYear, top: Int, amount: Int }
 
-pub fn stack(batches: [Batch], measure: fn(Batch, Year) -> Int) -> List<Segment> {
+// `measure` gives a year's amount for each of the batches.
+pub fn stack(batches: [Batch], measure: fn(Year) -> List<Count>) -> List<Segment> {
   var segments = List<Segment>()
   for year in all_years {
+    amounts = measure(year)
     var top = 0
-    for batch in batches {
+    for i, batch in batches {
       if batch.year > year { continue }
-      amount = measure(batch, year)
+      amount = amounts[i]
       top += amount
       segments.push(Segment { year, batch_year: batch.year, top, amount })
     }

@@ -8,7 +8,7 @@ const largest_batch = "41,200 installed in 2019"
 test "selecting an installation year highlights its boilers and its share of demand" {
   tab = open_tab("/")
   tab.click(largest_batch)
-  expect tab.is_visible("The 2019 boilers need 11,531 boards over the ten years, 18.3% of demand.")
+  expect tab.is_visible("The 2019 boilers need 11,591 boards over the ten years, 18.3% of demand.")
   expect key_of(tab, 1).has("2019 boilers 37,230") and key_of(tab, 2).has("2019 boilers 223")
 
   // The batch has a segment in each of the 18 years from 2019 on, in two charts.
@@ -24,7 +24,7 @@ test "the selection stays, and its share follows the assumptions" {
   tab = open_tab("/")
   tab.click(largest_batch)
   tab.type("Wear sets in after", "16")
-  expect tab.is_visible("The 2019 boilers need 1,720 boards over the ten years, 13.8% of demand.")
+  expect tab.is_visible("The 2019 boilers need 1,730 boards over the ten years, 13.9% of demand.")
 }
 
 test "a second click or Escape clears the selection" {

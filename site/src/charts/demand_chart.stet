@@ -13,7 +13,7 @@ pub view DemandChart() {
   live sales = plan.current.sales.map(sold => Int(sold))
   live trend = plan.projected.trend
   live pinned = plan.pinned.map(it => all_years.map(year => it.scenario.fleet.demand(year))) else []
-  live segments = stack(@fleet.batches, (batch, year) => @fleet.batch_demand(batch, year))
+  live segments = stack(@fleet.batches, year => @fleet.shares(year))
   live axis = Axis.covering(@segments.map(it => it.top) + @sales + @trend + @pinned)
   live scale = Scale { first_year, last_year, axis: @axis }
 
@@ -31,7 +31,7 @@ pub view DemandChart() {
     <Key>
       <Entry mark={:stock} label="Needed" amount={@fleet.demand(spotlight.year)}/>
       if spotlight.batch is some(batch) {
-        amount = @fleet.batch_demand(batch, spotlight.year)
+        amount = @fleet.shares(spotlight.year)[batch.year - first_year]
         <Entry mark={:chosen} label="{batch.year} boilers" amount={amount}/>
       }
       <Entry mark={:sales} label="Sold" amount={in_spotlight(@sales, first_year)}/>

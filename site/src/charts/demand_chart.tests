@@ -1,16 +1,29 @@
-import test_tabs { open_tab }
-import ./reading { bar, dot, position, segment }
+import test_tabs { css, open_tab }
+import ./reading { bar, dot, key_of, position, segment }
 
 with test_tabs
 
 test "the bars reach each year's demand" {
   tab = open_tab("/")
-  expect tab.is_visible("Figure 2: Future demand peaks at 8,313 in 2034")
+  expect tab.is_visible("Figure 2: Future demand peaks at 8,334 in 2034")
   tops = [2026, 2027, 2034, 2036].map(year => bar(tab, 2, segment(year, 2026)).1)
-  expect tops == [2148, 2634, 8313, 7344]
+  expect tops == [2160, 2657, 8334, 7353]
 
   // Half of the 2,400 oldest boilers are left in 2026, and 9% of those need a board.
   expect bar(tab, 2, segment(2026, 2012)) == (0, 108)
+}
+
+test "a year's only board is drawn for the batch that gets it, and for no other" {
+  tab = open_tab("/")
+  tab.type("Young boards failing a year", "10")
+  tab.click(css("#source td", text: "2,400"))
+  tab.paste(css("#source [role='grid']"), "1\n" + "0\n".repeat(12) + "26\n26")
+  expect [2012, 2025, 2026].map(batch => bar(tab, 2, segment(2027, batch)))
+    == [(0, 0), (0, 1), (1, 1)]
+  tab.click("26 installed in 2025")
+  expect key_of(tab, 2)[..2] == ["Needed 1", "2025 boilers 1"]
+  tab.click("26 installed in 2026")
+  expect key_of(tab, 2)[..2] == ["Needed 1", "2026 boilers 0"]
 }
 
 test "recorded sales are drawn up to 2026, and their trend after it" {

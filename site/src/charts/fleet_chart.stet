@@ -11,7 +11,8 @@ pub view FleetChart() {
   live fleet = plan.current.fleet
   live pinned =
     plan.pinned.map(it => all_years.map(year => it.scenario.fleet.in_service(year))) else []
-  live segments = stack(@fleet.batches, (batch, year) => @fleet.batch_in_service(batch, year))
+  live segments =
+    stack(@fleet.batches, year => @fleet.batches.map(it => @fleet.batch_in_service(it, year)))
   live axis = Axis.covering(@segments.map(it => it.top) + @pinned)
   live scale = Scale { first_year, last_year, axis: @axis }
 

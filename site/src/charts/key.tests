@@ -11,15 +11,15 @@ test "pointing at a year in one chart gives its figures under all three" {
   tab.point_at("Year in the stock chart", box.width * 5.9 / 11.0, 10.0)
   expect tab.texts(css(".key strong")) == ["2031", "2031", "2031"]
   expect key_of(tab, 1) == ["In service 166,478"]
-  expect key_of(tab, 2) == ["Needed 6,921", "Sold –", "Sales trend 3,097"]
-  expect key_of(tab, 3) == ["Refurbished 1,606", "Issued 6,921", "Closing stock 28,731", "Unmet 0"]
+  expect key_of(tab, 2) == ["Needed 6,971", "Sold –", "Sales trend 3,097"]
+  expect key_of(tab, 3) == ["Refurbished 1,620", "Issued 6,971", "Closing stock 28,799", "Unmet 0"]
 }
 
 test "the arrow keys move the year, and there's no stock to report before the order" {
   tab = open_tab("/")
   expect tab.count(css(".cursor")) == 3
   tab.press_in("Year in the demand chart", "left")
-  expect key_of(tab, 2) == ["Needed 2,148", "Sold 2,127", "Sales trend –"]
+  expect key_of(tab, 2) == ["Needed 2,160", "Sold 2,127", "Sales trend –"]
   expect key_of(tab, 3) == ["Refurbished –", "Issued –", "Closing stock –", "Unmet –"]
   expect tab.count(css(".cursor")) == 2
 }

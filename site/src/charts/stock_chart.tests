@@ -6,10 +6,10 @@ with test_tabs
 test "the suggested order runs down to nothing in the last year" {
   tab = open_tab("/")
   expect tab.is_visible("Figure 3: Stock lasts, with none to spare")
-  expect bar(tab, 3, ".order[data-year]") == (0, 47_373)
-  expect bar(tab, 3, ".stock[data-year='2027']") == (0, 44_739)
-  expect bar(tab, 3, ".refurbished[data-year='2028']") == (44_739, 44_739 + 737)
-  expect bar(tab, 3, ".issued[data-year='2028']") == (42_062, 42_062 + 3414)
+  expect bar(tab, 3, ".order[data-year]") == (0, 47_607)
+  expect bar(tab, 3, ".stock[data-year='2027']") == (0, 44_950)
+  expect bar(tab, 3, ".refurbished[data-year='2028']") == (44_950, 44_950 + 743)
+  expect bar(tab, 3, ".issued[data-year='2028']") == (42_244, 42_244 + 3449)
   expect bar(tab, 3, ".stock[data-year='2036']") == (0, 0)
   expect bar(tab, 3, ".unmet[data-year='2036']") == (0, 0)
 }

@@ -1,5 +1,5 @@
 import icons { Icon }
-import ../model/curves { oldest_age, survivors }
+import ../model/curves { oldest_age, parts_per_tenth, survivors }
 import ../model/levers { Lever }
 import ../plan
 import ../wording
@@ -30,7 +30,7 @@ pub view Assumptions() {
 
 view Failures() {
   failures = plan.current.fleet.failures
-  rates = List.filled_by(oldest_age + 1, age => failures.rate_at(age).units)
+  rates = List.filled_by(oldest_age + 1, age => F64(failures.rate_at(age)) / F64(parts_per_tenth))
 
   <section id="failures">
     <h3>"How failures rise with age"</h3>
@@ -44,7 +44,7 @@ view Failures() {
 
 view Retirement() {
   median_life = plan.current.fleet.median_life
-  shares = List.filled_by(oldest_age + 1, age => Int(survivors(1000, age, median_life)))
+  shares = List.filled_by(oldest_age + 1, age => F64(survivors(1000, age, median_life)))
 
   <section id="retirement">
     <h3>"How quickly boilers are retired"</h3>

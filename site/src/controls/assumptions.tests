@@ -5,13 +5,13 @@ with test_tabs
 // Each is a slider, where it's moved to, what it then says, and the order that follows.
 const moves = [
   ("Young boards failing a year", "15", "1.5%", "53,638 boards"),
-  ("Wear sets in after", "7", "7 years", "66,595 boards"),
-  ("Failures then climb for", "1", "1 year", "67,269 boards"),
-  ("Worn boards failing a year", "120", "12.0%", "61,898 boards"),
-  ("Half are retired after", "10", "10 years", "21,744 boards"),
-  ("Failed boards sent back", "95", "95%", "41,815 boards"),
-  ("Returns that can be refurbished", "95", "95%", "25,975 boards"),
-  ("Back in stock after", "3", "3 years", "51,927 boards"),
+  ("Wear sets in after", "7", "7 years", "66,825 boards"),
+  ("Failures then climb for", "1", "1 year", "67,271 boards"),
+  ("Worn boards failing a year", "120", "12.0%", "62,131 boards"),
+  ("Half are retired after", "10", "10 years", "21,877 boards"),
+  ("Failed boards sent back", "95", "95%", "42,016 boards"),
+  ("Returns that can be refurbished", "95", "95%", "26,088 boards"),
+  ("Back in stock after", "3", "3 years", "52,170 boards"),
 ]
 
 test "each slider changes its own assumption" {
@@ -27,9 +27,9 @@ test "each slider changes its own assumption" {
 test "every slider can go to both of its ends" {
   tab = open_tab("/")
   for lever in Lever.all { tab.type(lever.label, "{lever.least}") }
-  expect tab.texts(css("#suggested-order")) == ["18,478 boards"]
+  expect tab.texts(css("#suggested-order")) == ["18,475 boards"]
   for lever in Lever.all { tab.type(lever.label, "{lever.most}") }
-  expect tab.texts(css("#suggested-order")) == ["27,430 boards"]
+  expect tab.texts(css("#suggested-order")) == ["27,506 boards"]
 }
 
 test "the sketches follow the sliders" {
@@ -40,9 +40,9 @@ test "the sketches follow the sliders" {
   // A point is an age, and its distance below the top of the axis in tenths of a percent.
   expect tab.texts(css(".rates span")) == ["10%", "0", "100%", "0"]
   failing = tab.attribute(css("#failures polyline"), "points") else ""
-  expect failing.contains(" 4,94 5,78 6,61 7,44 8,27 9,10 10,10 ")
+  expect failing.contains(" 4,94.0 5,77.2 6,60.4 7,43.6 8,26.8 9,10.0 10,10.0 ")
   surviving = tab.attribute(css("#retirement polyline"), "points") else ""
-  expect surviving.starts_with("0,0 ") and surviving.contains(" 10,500 ")
+  expect surviving.starts_with("0,0.0 ") and surviving.contains(" 10,500.0 ")
 }
 
 test "on a phone, the sliders are in a drawer that shows the answer" {
@@ -52,5 +52,5 @@ test "on a phone, the sliders are in a drawer that shows the answer" {
   tab.click(css("#drawer"))
   expect tab.is_visible("Half are retired after")
   tab.type("Returns that can be refurbished", "0")
-  expect tab.is_visible("Suggested: 62,932")
+  expect tab.is_visible("Suggested: 63,252")
 }

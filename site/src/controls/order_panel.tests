@@ -13,40 +13,40 @@ fn enter_order(tab: BrowserTab, text: Str) {
 
 test "ordering on past sales shows the shortage apart from the stock" {
   tab = open_tab("/")
-  expect tab.texts(css("#order b")) == ["47,373", "24,186"]
+  expect tab.texts(css("#order b")) == ["47,607", "24,186"]
   tab.click("Past sales, extended")
-  expect verdict(tab) == ["29,364", "0"]
+  expect verdict(tab) == ["29,686", "0"]
   expect tab.is_visible("Figure 3: Stock runs short in 2032")
   expect bar(tab, 3, ".order[data-year]") == (0, 24_186)
-  expect bar(tab, 3, ".unmet[data-year='2033']") == (-6203, 0)
+  expect bar(tab, 3, ".unmet[data-year='2033']") == (-6275, 0)
   expect bar(tab, 3, ".stock[data-year='2033']") == (0, 0)
   tab.press_in("Year in the stock chart", "end")
-  expect key_of(tab, 3) == ["Refurbished 45", "Issued 45", "Closing stock 0", "Unmet 7,299"]
+  expect key_of(tab, 3) == ["Refurbished 44", "Issued 44", "Closing stock 0", "Unmet 7,309"]
 }
 
 test "one board fewer than suggested falls short, and any more are left over" {
   tab = open_tab("/")
   expect verdict(tab) == ["0", "0"]
-  enter_order(tab, "47372")
+  enter_order(tab, "47606")
   expect verdict(tab) == ["1", "0"] and tab.is_checked("My own figure")
   tab.type("Size of the order", "50000")
-  expect verdict(tab) == ["0", "2,627"] and tab.value("Boards to order") == "50000"
-  expect tab.is_visible("Figure 3: Stock lasts, with 2,627 to spare")
+  expect verdict(tab) == ["0", "2,393"] and tab.value("Boards to order") == "50000"
+  expect tab.is_visible("Figure 3: Stock lasts, with 2,393 to spare")
 }
 
 test "the planner's own figure stays fixed, while the suggested one follows the assumptions" {
   tab = open_tab("/")
   tab.click("My own figure")
   tab.type("Failed boards sent back", "0")
-  expect tab.value("Boards to order") == "47373" and verdict(tab) == ["15,559", "0"]
+  expect tab.value("Boards to order") == "47607" and verdict(tab) == ["15,645", "0"]
   tab.click("The suggested order")
-  expect tab.value("Boards to order") == "62932" and verdict(tab) == ["0", "0"]
+  expect tab.value("Boards to order") == "63252" and verdict(tab) == ["0", "0"]
 }
 
 test "an order can be typed with commas, as the page prints it, and past the slider's end" {
   tab = open_tab("/")
   enter_order(tab, "150,000")
-  expect verdict(tab) == ["0", "102,627"]
+  expect verdict(tab) == ["0", "102,393"]
 }
 
 test "an entry that isn't a number of boards changes nothing" {

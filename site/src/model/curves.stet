@@ -1,5 +1,6 @@
 // How boards fail, and how boilers are retired, as they get older.
 import ./percent { Count, Percent }
+import ./rounding { Parts, parts_per_board }
 
 // The first batch is this old in the last promised year.
 pub const oldest_age = 24
@@ -20,20 +21,26 @@ pub data Failures {
   worn_rate: WornRate,
 }
 
-// The share of boilers of this age that need a board during a year.
-pub fn Failures.rate_at(self, age: Age) -> Percent {
-  claim if age <= @wear_age { result.units == @early_rate.units }
-  claim if age >= @wear_age + @wear_years { result.units == @worn_rate.units }
+// A tenth of a percent, which is the unit of the two rates.
+pub const parts_per_tenth = parts_per_board / 1000
 
-  // Between those ages it's the weighted mean of the two rates, rounded down to a tenth.
+// The parts of a board that a boiler of this age is expected to need during a year.
+pub fn Failures.rate_at(self, age: Age) -> Parts {
+  spec early = @early_rate.units * parts_per_board / 1000
+  spec worn = @worn_rate.units * parts_per_board / 1000
+  claim if age <= @wear_age { result == early }
+  claim if age >= @wear_age + @wear_years { result == worn }
+  claim early <= result <= worn
+
+  // Between those ages it's exactly the weighted mean of the two rates.
   claim if @wear_age <= age <= @wear_age + @wear_years {
     (gone, to_go) = (age - @wear_age, @wear_age + @wear_years - age)
-    result.units == (@early_rate.units * to_go + @worn_rate.units * gone) / @wear_years
+    result * @wear_years == early * to_go + worn * gone
   }
 
   years_worn = (age - @wear_age).clamp(0, @wear_years)
-  whole_climb = @worn_rate.units - @early_rate.units
-  Percent.units(@early_rate.units + whole_climb * years_worn / @wear_years)
+  yearly_climb = (@worn_rate.units - @early_rate.units) * (parts_per_tenth / @wear_years)
+  @early_rate.units * parts_per_tenth + yearly_climb * years_worn
 }
 
 // How many of a batch are still in service at this age. The curve is log-logistic, so few go early,
@@ -74,9 +81,8 @@ pub proof fn survivors_never_rise_with_age(
 
 test "the failure rate is flat until wear sets in, and then climbs to the worn rate" {
   failures = Failures { early_rate: 0.5, wear_age: 8, wear_years: 5, worn_rate: 6.5 }
-  expect failures.rate_at(0) == 0.5 and failures.rate_at(8) == 0.5
-  expect failures.rate_at(9) == 1.7 and failures.rate_at(12) == 5.3
-  expect failures.rate_at(13) == 6.5 and failures.rate_at(24) == 6.5
+  expect [0, 8, 9, 12, 13, 24].map(age => failures.rate_at(age))
+    == [5, 5, 17, 53, 65, 65].map(tenths => Parts(tenths * parts_per_tenth))
 }
 
 test "a seventeenth of a batch has gone at half the median life, and is left at twice it" {

@@ -3,14 +3,6 @@
 pub type Count = Int where it >= 0
 pub type Percent = Decimal(1) where 0 <= it <= 100
 
-// Rounds to the nearest whole number, which suits a forecast.
-pub fn nearest_share(count: Count, percent: Percent) -> Count {
-  claim result <= count
-  claim -500 < result * 1000 - count * percent.units <= 500
-
-  (count * percent.units + 500) / 1000
-}
-
 // Rounds down, which suits a supply, since nobody can fit part of a board.
 pub fn whole_share(count: Count, percent: Percent) -> Count {
   claim result <= count
@@ -19,5 +11,4 @@ pub fn whole_share(count: Count, percent: Percent) -> Count {
   count * percent.units / 1000
 }
 
-expect nearest_share(300, 0.5) == 2 and nearest_share(299, 0.5) == 1
 expect whole_share(399, 0.5) == 1 and whole_share(7, 100) == 7

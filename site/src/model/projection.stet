@@ -1,12 +1,11 @@
 // What follows from a scenario: its demand, the orders to choose from, and how the chosen one
 // fares.
-import ./fleet { Batch }
 import ./percent { Count }
 import ./scenario { Scenario }
 import ./sizing { is_smallest_order, smallest_order }
 import ./stock { StockYear, is_in_range, is_ledger_of, largest_order, ledger, most_needed }
 import ./trend { extend_sales }
-import ./years { order_year, promised_year_count, promised_years }
+import ./years { order_year, past_year_count, promised_year_count, promised_years }
 
 // How one order fares over the promised years.
 pub type Outcome { pub readonly order: Count, pub readonly years: List<StockYear> }
@@ -63,10 +62,7 @@ pub type Projection {
   pub readonly outcome: Outcome,
 }
   claim @demand.size == 10 and @trend.size == 10
-  claim every year in 2027..=2036 {
-    @demand[year - 2027]
-      == @scenario.fleet.batches.sum(it => @scenario.fleet.batch_demand(it, year))
-  }
+  claim every year in 2027..=2036 { @demand[year - 2027] == @scenario.fleet.demand(year) }
   claim is_smallest_order(@suggested_order, @demand, @scenario.refurbishment)
   claim is_smallest_order(@trend_order, @trend, @scenario.refurbishment)
   claim is_in_range(@demand) and is_in_range(@trend)
@@ -86,12 +82,7 @@ pub fn Projection.new(scenario: Scenario) -> Projection {
   claim (outcome.unmet() == 0) == (outcome.order >= result.suggested_order)
 
   demand = List.filled_by(promised_year_count, i => {
-    proof sum_bounds(
-      scenario.fleet.batches,
-      it => scenario.fleet.batch_demand(it, order_year + i),
-      0,
-      5_000_000,
-    )
+    proof sum_bounds(scenario.fleet.batches, it => it.installed, 0, 5_000_000)
     scenario.fleet.demand(order_year + i)
   })
 
@@ -142,29 +133,33 @@ pub proof fn the_trend_order_just_covers_the_trend(projection: Projection, order
   sizing.only_that_much_lasts(years, order, projection.trend_order, projection.trend, refurbishment)
 }
 
-// The boards that one batch needs over the promised years.
-pub fn Projection.demand_from(self, batch: Batch) -> Count {
+// The boards that each batch needs over the promised years, oldest batch first.
+pub fn Projection.shares(self) -> List<Count> {
   claim never panics
-  claim result == promised_years.sum(year => @scenario.fleet.batch_demand(batch, year))
+  claim result.size == past_year_count
+  claim every i, share in result {
+    share == promised_years.map(year => @scenario.fleet.shares(year)).sum(it => it.get(i) else 0)
+  }
 
-  promised_years.sum(year => @scenario.fleet.batch_demand(batch, year))
-}
+  // They add up to the ten years' demand, so none is over 100%.
+  claim result.sum() == @demand.sum()
+  claim every share in result { share <= @demand.sum() }
 
-// The shares that can be highlighted add up to the ten years' demand, so none is over 100%.
-pub proof fn the_shares_make_up_the_demand(projection: Projection) {
-  spec fleet = projection.scenario.fleet
-  claim fleet.batches.sum(batch => projection.demand_from(batch)) == projection.demand.sum()
-  claim every batch in fleet.batches { projection.demand_from(batch) <= projection.demand.sum() }
-
+  yearly = promised_years.map(year => @scenario.fleet.shares(year))
   prove promised_years.size == 10 and every i in 0..10 { promised_years[i] == 2027 + i }
-  prove promised_years.map(year => projection.demand.get(year - 2027) else 0) == projection.demand
-  sum_by_rows_or_columns(
-    fleet.batches,
-    promised_years,
-    (batch, year) => fleet.batch_demand(batch, year),
-    batch => projection.demand_from(batch),
-    year => projection.demand.get(year - 2027) else 0,
+  prove every shares in yearly {
+    shares.size == past_year_count and every share in shares { share <= 5_000_000 }
+  }
+
+  prove yearly.map(it => it.sum()) == @demand
+  proof sum_by_rows_or_columns(
+    range_list(0, past_year_count),
+    yearly,
+    (i, shares) => shares.get(i) else 0,
+    i => yearly.sum(shares => shares.get(i) else 0),
+    shares => shares.sum(),
   )
+  List.filled_by(past_year_count, i => yearly.sum(shares => shares[i]))
 }
 
 // The promised year with the most demand, or the earliest if several tie, and that demand.

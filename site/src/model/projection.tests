@@ -5,21 +5,21 @@ import ./scenario { principal }
 
 test "the principal projection peaks long after past sales would suggest" {
   projection = Projection(principal)
-  expect projection.demand == [2634, 3414, 4493, 5736, 6921, 7825, 8297, 8313, 7955, 7344]
-  expect projection.peak() == (2034, 8313)
-  expect projection.suggested_order == 47_373
+  expect projection.demand == [2657, 3449, 4541, 5789, 6971, 7864, 8327, 8334, 7967, 7353]
+  expect projection.peak() == (2034, 8334)
+  expect projection.suggested_order == 47_607
   expect projection.outcome.left_over() == 0 and projection.outcome.first_short_year() is none
 }
 
 test "one board fewer leaves a repair unmet in the last year" {
-  outcome = Projection(Scenario { ..principal, order: :own(47_372) }).outcome
+  outcome = Projection(Scenario { ..principal, order: :own(47_606) }).outcome
   expect outcome.unmet() == 1 and outcome.first_short_year() == 2036
 }
 
 test "an order that's sized on past sales runs out early" {
   outcome = Projection(Scenario { ..principal, order: :trend }).outcome
   expect outcome.order == 24_186
-  expect outcome.unmet() == 29_364 and outcome.first_short_year() == 2032
+  expect outcome.unmet() == 29_686 and outcome.first_short_year() == 2032
 }
 
 test "a small fleet's fractions of a failure add up to whole boards" {

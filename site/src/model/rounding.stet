@@ -16,6 +16,8 @@ pub fn nearest_boards(amount: Parts) -> Count {
 
 // Rounds the total of the amounts once, and shares those boards among them.
 pub fn apportion(amounts: [Parts]) -> List<Count> {
+  proved require amounts.sum() <= Int.max_value() - parts_per_board
+  claim never panics
   claim result.size == amounts.size
   claim -parts_per_board < 2 * (result.sum() * parts_per_board - amounts.sum()) <= parts_per_board
   claim favors_largest_fractions(result, amounts)
@@ -23,9 +25,11 @@ pub fn apportion(amounts: [Parts]) -> List<Count> {
   total = nearest_boards(amounts.sum())
   positions = List.filled_by(amounts.size, i => i)
   var shares: List<Count> = amounts.map(amount => amount / parts_per_board)
-  while shares.sum() < total {
-    invariant favors_largest_fractions(shares, amounts)
+  prove shares.sum() * parts_per_board <= amounts.sum()
+  for given in shares.sum()..total {
+    invariant shares.sum() == given and favors_largest_fractions(shares, amounts)
 
+    // A share that has had its extra board is over its amount, so it isn't picked again.
     furthest_short = positions.max_by(i => amounts[i] - shares[i] * parts_per_board) else never
     shares[furthest_short] += 1
   }
