@@ -113,3 +113,22 @@ test "a paste in the wrong column can be undone" {
   tab.click("Undo")
   expect tab.is_visible("7,777 installed in 2012")
 }
+
+fn paste_onto(tab: BrowserTab, start: Str, text: Str) {
+  tab.click(cell(start))
+  tab.paste(css("#source [role='grid']"), text)
+}
+
+// Each year's installations and sales, without what's modeled from them.
+fn entered(tab: BrowserTab) -> List<Text> {
+  tab.texts(css("#source tbody td:nth-child(-n+3)")).chunks(3).map(row => row.join("\t"))
+}
+
+test "the opening data changes nothing, when it's pasted with its years, newest first" {
+  tab = open_tab("/")
+  opening = entered(tab)
+  expect opening.size == 15 and opening[14] == "2026\t2,800\t2,127"
+  paste_onto(tab, "2012", opening.reversed().join("\n"))
+  expect entered(tab) == opening
+  expect tab.texts(css("#order b")) == ["47,607", "24,186"] and not tab.is_visible("Undo")
+}
