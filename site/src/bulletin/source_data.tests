@@ -132,3 +132,23 @@ test "the opening data changes nothing, when it's pasted with its years, newest 
   expect entered(tab) == opening
   expect tab.texts(css("#order b")) == ["47,607", "24,186"] and not tab.is_visible("Undo")
 }
+
+data SheetRow { year: PastYear, installed: YearlyFigure, sold: YearlyFigure }
+
+test "whichever years are pasted, onto whichever year, each gets just its own figures" (
+  start: PastYear,
+  first: SheetRow,
+  others: List<SheetRow>,
+) {
+  set_time_limit(5m)
+  tab = open_tab("/")
+  var expected = entered(tab), sheet = Map<PastYear, Text>()
+  for row in others + [first] {
+    line = "{row.year}\t{row.installed.with_commas()}\t{row.sold.with_commas()}"
+    sheet[row.year] = line
+    expected[row.year - 2012] = line
+  }
+
+  paste_onto(tab, "{start}", sheet.values().join("\n"))
+  expect entered(tab) == expected
+}
