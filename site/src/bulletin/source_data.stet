@@ -3,6 +3,7 @@ import extra/data_table
 import extra/data_table/grid
 import ../model/fleet { YearlyFigure }
 import ../model/scenario { Correction, Scenario }
+import ../model/sheet { read_figure }
 import ../model/years { PastYear }
 import ../plan
 import ../wording
@@ -19,9 +20,7 @@ pub Entered is FromText {
   misfit = "must be a whole number from 0 to 5,000,000"
 
   fn read(text: Str) -> Entered? {
-    count = try text.replace(",", "").to_int()
-    if text.has(',') and text != count.with_commas() { return none }
-    Entered { count: try YearlyFigure.of(count) }
+    Entered { count: try read_figure(text) }
   }
 }
 
