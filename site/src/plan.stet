@@ -6,6 +6,7 @@ import ./model/levers { Lever }
 import ./model/pinning { Plan }
 import ./model/projection { Projection }
 import ./model/scenario { Correction, OrderChoice, OwnOrder, Scenario, principal }
+import ./model/sheet { corrections_by_year }
 import ./model/undo { undone }
 import ./wording { boards }
 
@@ -60,6 +61,19 @@ pub fn correct(corrections: List<Correction>) {
   }
 }
 
+// As in a paste by position, only the figures that differ count toward Undo.
+pub fn paste_by_year(rows: [List<Text>]) {
+  corrections = corrections_by_year(rows) catch refusal {
+    toasts.show(wording.refused_paste(refusal, rows), kind: :error, duration: 15s)
+    return
+  }
+
+  before = newest()
+  changes = corrections.filter(it => it.count != before.figure(it.year, it.measure))
+  correct(changes)
+  if changes.size <= 1 { toasts.show(wording.pasted(changes.size)) }
+}
+
 var before_paste = principal
 
 action paste(corrections: List<Correction>) {
@@ -71,7 +85,7 @@ action paste(corrections: List<Correction>) {
   })
 
   after = @current
-  if await offer_undo("The paste replaced {corrections.size} figures.") {
+  if await offer_undo(wording.pasted(corrections.size)) {
     before = @before_paste
     change_current(it => it = undone(before, after, it))
   }

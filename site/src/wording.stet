@@ -3,7 +3,8 @@ import ./model/fleet { Batch }
 import ./model/levers { Lever }
 import ./model/projection { Outcome, Projection }
 import ./model/scenario { Scenario }
-import ./model/years { first_year }
+import ./model/sheet { Refusal }
+import ./model/years { first_year, order_year }
 
 pub fn boards(count: Int) -> Text { counted(count, "board") }
 pub fn repairs(count: Int) -> Text { counted(count, "repair") }
@@ -49,6 +50,30 @@ pub fn fate(outcome: Outcome) -> Text {
     some(year) => "runs short in {year}, and leaves {repairs(outcome.unmet())} unmet"
     none => "lasts, and leaves {boards(outcome.left_over())} over"
   }
+}
+
+pub fn pasted(count: Int) -> Text { "The paste replaced {counted(count, "figure")}." }
+
+pub const figure_rule = "must be a whole number from 0 to 5,000,000"
+
+pub fn refused_paste(refusal: Refusal, rows: [List<Text>]) -> Text {
+  start = (rows[refusal.row].first() else "").trim()
+  reason = match refusal.fault {
+    :no_year if start.is_empty() => "the year is missing"
+    :no_year => "{quoted(start)} isn’t a year from {first_year} to {order_year - 1}"
+    :repeated(year) => "{year} is there twice"
+    :too_wide(year) => "{year} has more columns than the source data"
+    :bad_figure(year, :installed) => "the boilers installed in {year} {figure_rule}"
+    :bad_figure(year, :sold) => "the boards sold in {year} {figure_rule}"
+  }
+
+  "Nothing was changed. Row {refusal.row + 1} of the paste: {reason}."
+}
+
+// A whole document may have been pasted by mistake.
+fn quoted(text: Str) -> Text {
+  shown = text.first_bytes(30)
+  "“{shown}{if shown == text { "" } else { "…" }}”"
 }
 
 expect boards(1) == "1 board" and repairs(1200) == "1,200 repairs"

@@ -9,3 +9,5 @@ section :global([role="grid"]:hover) { scroll-margin-block: 100vh }
 @media screen {
   section :global(.past-years) { max-height: calc(100dvh - var(--drawer-height, 0rem)) }
 }
+
+.outdated :global([role="status"]) { visibility: hidden }

@@ -1,5 +1,7 @@
+import browser
 import fields
 import extra/data_table
+import extra/data_table/clipboard_text
 import extra/data_table/grid
 import ../model/fleet { YearlyFigure }
 import ../model/scenario { Correction, Scenario }
@@ -17,17 +19,19 @@ pub Entered is Shown {
 }
 
 pub Entered is FromText {
-  misfit = "must be a whole number from 0 to 5,000,000"
+  misfit = wording.figure_rule
 
-  fn read(text: Str) -> Entered? {
-    Entered { count: try read_figure(text) }
-  }
+  fn read(text: Str) -> Entered? { Entered { count: try read_figure(text) } }
 }
 
 pub data PastRow { year: PastYear, installed: Entered, sold: Entered, modeled: Int }
 pub PastRow is fields.Fields
 
 pub view SourceData() {
+  // The line under the grid doesn't hear of a paste by year, so what it said before one is hidden
+  // until the next edit, paste, copy or Delete, which may say the same again.
+  var outdated_news: Text? = none
+
   live rows = past_rows(plan.current)
   live columns = [
     year_column(),
@@ -39,8 +43,22 @@ pub view SourceData() {
   live cursor = grid.cursor(
     @table,
     can_edit: (_, field) => field is "installed" | "sold",
-    on.edit: plan.correct(corrections_in(value)),
+    on.edit: {
+      @outdated_news = none
+      plan.correct(corrections_in(value))
+    },
   )
+
+  // The grid pastes by position, and would do so before any handler of ours that doesn't capture.
+  fn take_pastes_by_year(wrapper: HTMLElement) {
+    wrapper.on_paste(event => {
+      if @cursor.block?.left != 0 { return }
+      event.prevent_default()
+      event.stop_propagation()
+      @outdated_news = @cursor.news
+      plan.paste_by_year(clipboard_text.read(event.clipboard_data?.get_data("text/plain") else ""))
+    }, capture: true)
+  }
 
   <section id="source">
     <h2>"Source data"</h2>
@@ -48,7 +66,8 @@ pub view SourceData() {
       <div class="stack">
         <p>
           "The boilers installed and the boards sold are invented. To use your own figures, "
-          "double-click a cell and type, or paste from a spreadsheet."
+          "double-click a cell and type, or paste from a spreadsheet. Rows that are pasted into "
+          "the Year column go under the years that they name, in any order."
         </p>
         <p id="fit">
           "Over these years, the model needs {wording.boards(@rows.sum(row => row.modeled))}, "
@@ -59,7 +78,12 @@ pub view SourceData() {
           "about the future, though, while few boards have had time to wear."
         </p>
       </div>
-      <div>
+      <div
+        class.outdated={@outdated_news == @cursor.news}
+        on.mount={take_pastes_by_year(element)}
+        on.paste={@outdated_news = none}
+        on.keydown={if event.key is "c" | "Delete" | "Backspace" { @outdated_news = none }}
+      >
         <grid.Grid table={@table} cursor={@cursor} label="Source data" class="past-years">
           view cell(row, field) {
             match field {

@@ -1,3 +1,4 @@
+import random
 import test_tabs { BrowserTab, css, open_tab }
 import ./rows { rows_of }
 
@@ -133,22 +134,79 @@ test "the opening data changes nothing, when it's pasted with its years, newest 
   expect tab.texts(css("#order b")) == ["47,607", "24,186"] and not tab.is_visible("Undo")
 }
 
-data SheetRow { year: PastYear, installed: YearlyFigure, sold: YearlyFigure }
-
-test "whichever years are pasted, onto whichever year, each gets just its own figures" (
-  start: PastYear,
-  first: SheetRow,
-  others: List<SheetRow>,
-) {
+test "whichever years are pasted, onto whichever year, each gets just its own figures" {
   set_time_limit(5m)
   tab = open_tab("/")
-  var expected = entered(tab), sheet = Map<PastYear, Text>()
-  for row in others + [first] {
-    line = "{row.year}\t{row.installed.with_commas()}\t{row.sold.with_commas()}"
-    sheet[row.year] = line
-    expected[row.year - 2012] = line
-  }
+  var expected = entered(tab), rng = random.new(each(1, 2, 3))
+  var years = List.filled_by(15, i => 2012 + i)
+  for start in 2012..=2026 {
+    rng.shuffle(edit years)
+    var sheet = List<Text>()
+    for year in years[..1 + rng.below(15)] {
+      line = "{year}\t{rng.below(5_000_001).with_commas()}\t{rng.below(5_000_001).with_commas()}"
+      sheet.push(line)
+      expected[year - 2012] = line
+    }
 
-  paste_onto(tab, "{start}", sheet.values().join("\n"))
+    tab.click(css("#source td:first-child", text: "{start}"))
+    tab.paste(css("#source [role='grid']"), sheet.join("\n"))
+    expect entered(tab) == expected
+  }
+}
+
+test "a paste by year changes just those years, even from the last row, and can be undone" {
+  tab = open_tab("/")
+  opening = entered(tab)
+  paste_onto(tab, "2026", "2016\t500\t5\t99\r\n2014\t700\t7\t99\r\n")
+  var expected = copy opening
+  expected[2] = "2014\t700\t7"
+  expected[4] = "2016\t500\t5"
   expect entered(tab) == expected
+  tab.click("Undo")
+  expect entered(tab) == opening
+}
+
+// Each is a second row, and why it's refused.
+const refusals = [
+  ("2011\t700\t7", "“2011” isn’t a year from 2012 to 2026"),
+  (
+    "Total of all the years that are listed above",
+    "“Total of all the years that ar…” isn’t a year from 2012 to 2026",
+  ),
+  ("\t700\t7", "the year is missing"),
+  ("2013\t700\t7", "2013 is there twice"),
+  ("2014\t-1\t7", "the boilers installed in 2014 must be a whole number from 0 to 5,000,000"),
+  ("2014\t700\t", "the boards sold in 2014 must be a whole number from 0 to 5,000,000"),
+  ("2014\t700\t7\t7\t7", "2014 has more columns than the source data"),
+]
+
+test "one faulty row stops a whole paste by year, and the page says which and why" {
+  set_time_limit(3m)
+  (row, reason) = refusals[each(0..7)]
+  tab = open_tab("/")
+  opening = entered(tab)
+  paste_onto(tab, "2012", "2013\t500\t5\n{row}")
+  expect entered(tab) == opening
+  expect tab.has_text(css(".toast"), "Nothing was changed. Row 2 of the paste: {reason}.")
+}
+
+test "a block that reaches the Year column is pasted into by year, wherever it was begun" {
+  tab = open_tab("/")
+  tab.click(cell("2,400"))
+  tab.press("shift+left")
+  tab.paste(css("#source [role='grid']"), "2013\t500")
+  expect entered(tab)[..2] == ["2012\t2,400\t11", "2013\t500\t41"]
+  expect tab.has_text(css(".toast"), "The paste replaced 1 figure.")
+}
+
+test "the grid's refusal of one paste isn't left under a later paste by year" {
+  tab = open_tab("/")
+  refusal = "Nothing was changed. In 2012, Installed: must be a whole number from 0 to 5,000,000"
+  for _ in 0..2 {
+    paste_onto(tab, "2,400", "many")
+    expect tab.is_visible(refusal)
+    paste_onto(tab, "2012", "2016\t500\t5")
+    expect not tab.is_visible(refusal)
+    tab.click("Undo")
+  }
 }

@@ -27,6 +27,13 @@ pub Scenario is Json
 
 pub type Measure = installed | sold
 
+pub fn Scenario.figure(self, year: PastYear, measure: Measure) -> YearlyFigure {
+  match measure {
+    :installed => @fleet.batches[year - first_year].installed
+    :sold => @sales[year - first_year]
+  }
+}
+
 // A new figure for one cell of the source data.
 pub data Correction { year: PastYear, measure: Measure, count: YearlyFigure }
 
@@ -39,6 +46,7 @@ pub fn Scenario.correct(edit self, correction: Correction) {
       and @sales[i] == (if is_sold { correction.count } else { (old @sales)[i] })
   }
 
+  claim @figure(correction.year, correction.measure) == correction.count
   claim @fleet.failures == old @fleet.failures and @fleet.median_life == old @fleet.median_life
   claim @refurbishment == old @refurbishment and @order == old @order
 
