@@ -34,3 +34,17 @@ test "an order can run short and still leave boards over, when refurbished ones 
   tab.click("Pin this scenario")
   expect rows_of(tab, "#bets")[0].ends_with("| 37,322 unmet from 2027, and 1,972 left over")
 }
+
+test "boilers that are moved between years are listed under their unchanged total" {
+  tab = open_tab("/")
+  tab.click("Pin this scenario")
+  tab.click(css("#source td", text: "2,400"))
+  tab.paste(css("#source [role='grid']"), "3600\n2400")
+  rows = rows_of(tab, "#differences")
+  expect rows[1] == "Suggested order | 47,607 | 47,574 | −33"
+  expect rows[5..] == [
+    "Boilers installed | 249,500 | 249,500 | 0",
+    "Installed in 2012 | 2,400 | 3,600 | +1,200",
+    "Installed in 2013 | 3,600 | 2,400 | −1,200",
+  ]
+}
