@@ -1,3 +1,4 @@
+import random
 import test_tabs { css, open_tab }
 import ./rows { rows_of }
 
@@ -47,4 +48,33 @@ test "boilers that are moved between years are listed under their unchanged tota
     "Installed in 2012 | 2,400 | 3,600 | +1,200",
     "Installed in 2013 | 3,600 | 2,400 | −1,200",
   ]
+}
+
+test "whichever figures of the source data change, just those are listed, oldest first" {
+  set_time_limit(3m)
+  tab = open_tab("/")
+  tab.click("Pin this scenario")
+  pinned = tab.texts(css("#source td:is(:nth-child(2), :nth-child(3))"))
+  tab.click(css("#source td", text: "2,400"))
+  var rng = random.new(1)
+  for odds in [1, 2, 2, 3, 5, 8, 15, 30] {
+    var current = copy pinned
+    for edit figure in current {
+      if rng.below(odds) == 0 { figure = rng.below(50_000).with_commas() }
+    }
+
+    tab.paste(css("#source [role='grid']"), current.chunks(2).map(it => it.join("\t")).join("\n"))
+    var expected = List<Text>()
+    for column, (total, label) in [("Boilers installed", "Installed"), ("Boards sold", "Sold")] {
+      for at in column..30 by 2 {
+        if current[at] == pinned[at] { continue }
+        if not expected.has(total) { expected.push(total) }
+        expected.push("{label} in {2012 + at / 2} | {pinned[at]} | {current[at]} |")
+      }
+    }
+
+    rows = rows_of(tab, "#differences")
+    expect rows.size == 5 + expected.size
+    for i, start in expected { expect rows[5 + i].starts_with(start) }
+  }
 }
