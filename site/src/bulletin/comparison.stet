@@ -1,13 +1,21 @@
 import fields
-import extra/data_table
+import extra/data_table { Query }
 import ../model/levers { Lever }
 import ../model/projection { Projection }
-import ../model/scenario { Scenario }
+import ../model/scenario { Measure, Scenario }
+import ../model/years { first_year, order_year }
 import ../plan
 import ../wording
 import ./tables { OutcomeCell, figure_column, heading_column }
 
-pub data Difference { measure: Text, pinned: Text, current: Text, change: Text = "" }
+pub data Difference {
+  measure: Text,
+  pinned: Text,
+  current: Text,
+  change: Text = "",
+  is_detail: Bool = false,
+}
+
 pub Difference is fields.Fields
 
 pub data Bet { name: Text, order: Int }
@@ -61,9 +69,15 @@ view Differences(pinned: Projection) {
     figure_column("change", "Change"),
   ]
   live rows = results(pinned, plan.projected) + changed_inputs(pinned.scenario, plan.current)
-  live table = data_table.table(@rows, row => row.measure, @columns)
 
-  <data_table.Table table={@table} label="The two scenarios" id="differences" cards={false}/>
+  // There can be 45 rows, and no buttons lead to a second page.
+  live table = data_table.table(@rows, row => row.measure, @columns, Query { page_size: 50 })
+
+  <data_table.Table table={@table} label="The two scenarios" id="differences" cards={false}>
+    view cell(row, field) {
+      <div class.detail={row.is_detail and field == "measure"}>{@table.cell_text(row, field)}</div>
+    }
+  </data_table.Table>
 }
 
 fn results(pinned: Projection, current: Projection) -> List<Difference> {
@@ -87,10 +101,29 @@ fn changed_inputs(pinned: Scenario, current: Scenario) -> List<Difference> {
 
   if pinned.fleet.batches != current.fleet.batches {
     rows.push(difference("Boilers installed", pinned.fleet.installed(), current.fleet.installed()))
+    rows += changed_years("Installed", :installed, pinned, current)
   }
 
   if pinned.sales != current.sales {
     rows.push(difference("Boards sold", pinned.sales.sum(), current.sales.sum()))
+    rows += changed_years("Sold", :sold, pinned, current)
+  }
+
+  rows
+}
+
+fn changed_years(
+  label: Str,
+  measure: Measure,
+  pinned: Scenario,
+  current: Scenario,
+) -> List<Difference> {
+  var rows = List<Difference>()
+  for year in first_year..order_year {
+    (was, now) = (pinned.figure(year, measure), current.figure(year, measure))
+    if was != now {
+      rows.push(Difference { ..difference("{label} in {year}", was, now), is_detail: true })
+    }
   }
 
   rows

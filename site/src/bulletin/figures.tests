@@ -1,5 +1,6 @@
 // Reads back the bulletin's figures, and holds each against the model's.
 import test_tabs { BrowserTab, css }
+import ../model/fleet { YearlyFigure }
 import ../model/levers { Lever }
 import ../model/projection { Outcome, Projection }
 import ../samples { open_sample }
@@ -61,25 +62,37 @@ test "the comparison keeps each scenario's figures in its own column" {
     expect numbers(tab, "{cell}(3)") == in_cell(current.outcome_of(order))
   }
 
-  // The eight sliders come between the five results and the two totals of source data.
+  // The eight sliders come between the five results and the source data.
   cell = "#differences tbody tr:is(:nth-child(-n+5), :nth-child(n+14)) td:nth-child"
-  (was, now) = (compared(pinned), compared(current))
-  expect numbers(tab, "{cell}(2)") == was and numbers(tab, "{cell}(3)") == now
-  expect numbers(tab, "{cell}(4)") == List.filled_by(7, i => now[i] - was[i])
+  pairs = compared(pinned, current)
+  expect numbers(tab, "{cell}(2)") == pairs.map(it => it.0)
+  expect numbers(tab, "{cell}(3)") == pairs.map(it => it.1)
+  expect numbers(tab, "{cell}(4)") == pairs.map(it => it.1 - it.0)
   expect numbers(tab, "#differences tbody tr:nth-child(13) td")
     == [pinned.scenario.refurbishment.turnaround, current.scenario.refurbishment.turnaround]
 }
 
-fn compared(projection: Projection) -> List<Int> {
-  [
-    projection.demand.sum(),
-    projection.suggested_order,
-    projection.outcome.order,
-    projection.outcome.unmet(),
-    projection.outcome.left_over(),
-    projection.scenario.fleet.batches.sum(batch => batch.installed),
-    projection.scenario.sales.sum(),
+fn compared(pinned: Projection, current: Projection) -> List<(Int, Int)> {
+  var pairs: List<(Int, Int)> = [
+    (pinned.demand.sum(), current.demand.sum()),
+    (pinned.suggested_order, current.suggested_order),
+    (pinned.outcome.order, current.outcome.order),
+    (pinned.outcome.unmet(), current.outcome.unmet()),
+    (pinned.outcome.left_over(), current.outcome.left_over()),
   ]
+  for column in 0..2 {
+    (was, now) = (source_columns(pinned)[column], source_columns(current)[column])
+    pairs.push((was.sum(), now.sum()))
+    for i in 0..15 {
+      if was[i] != now[i] { pairs.push((was[i], now[i])) }
+    }
+  }
+
+  pairs
+}
+
+fn source_columns(projection: Projection) -> List<List<YearlyFigure>> {
+  [projection.scenario.fleet.batches.map(batch => batch.installed), projection.scenario.sales]
 }
 
 const variants: List<(Lever, Int)> = [

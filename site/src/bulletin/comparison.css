@@ -1,0 +1,1 @@
+.detail { padding-inline-start: 1rem }
