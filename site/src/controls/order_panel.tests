@@ -83,3 +83,12 @@ test "her own figure stays on offer through both other orders, until she enters 
   enter_order(tab, "52000")
   expect not tab.is_visible("Undo")
 }
+
+test "entering the figure that's already shown fixes it in place" {
+  tab = open_tab("/")
+  enter_order(tab, "47607")
+  expect tab.is_checked("My own figure")
+  tab.type("Wear sets in after", "7")
+  expect tab.texts(css("#order b"))[0] == "66,825"
+  expect tab.value("Boards to order") == "47607" and verdict(tab) == ["23,708", "0"]
+}
