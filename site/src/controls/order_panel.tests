@@ -92,3 +92,30 @@ test "entering the figure that's already shown fixes it in place" {
   expect tab.texts(css("#order b"))[0] == "66,825"
   expect tab.value("Boards to order") == "47607" and verdict(tab) == ["23,708", "0"]
 }
+
+test "any valid entry becomes her own figure, whatever was shown and however she finishes it" {
+  set_time_limit(5m)
+  tab = open_tab("/")
+  (choice, shown) = each(("The suggested order", 47_607), ("Past sales, extended", 24_186))
+  finish = each("enter", "shift+enter", "tab", "click")
+  for figure in [shown, shown + 1] {
+    for text in ["{figure}", figure.with_commas()] {
+      tab.click(choice)
+      tab.type("Boards to order", text)
+      if finish == "click" { tab.click(css("#order h3")) } else { tab.press(finish) }
+      expect tab.is_checked("My own figure") and tab.value("Boards to order") == "{figure}"
+    }
+  }
+}
+
+test "tabbing through the field selects nothing, whatever was typed there earlier" {
+  set_time_limit(3m)
+  tab = open_tab("/")
+  earlier: List<Text> = each([], ["47607"], ["50000"], ["47607", "47607x"])
+  for text in earlier { tab.type("Boards to order", text) }
+  tab.click("Past sales, extended")
+  tab.press("tab")
+  expect tab.is_focused("Boards to order")
+  tab.press("tab")
+  expect tab.is_checked("Past sales, extended")
+}
