@@ -1,16 +1,32 @@
 import ../charts/scale { Axis }
 import ../model/scenario { OrderChoice, OwnOrder }
+import ../model/sheet { read_number }
 import ../model/years { last_year }
 import ../plan
 import ./pin { Pin }
 
 pub view OrderPanel() {
+  // A click on the slider is heard before the field is left, and drops what was being typed.
+  var has_typed = false
+
   live projected = plan.projected
   live order = OwnOrder(@projected.outcome.order)
 
   // The slider's end ignores the planner's own figure, or it would move as she dragged toward it.
   live slider_end =
     Axis.covering([100, @projected.suggested_order * 3 / 2, @projected.trend_order]).high
+
+  fn choose_own(figure: OwnOrder) {
+    @has_typed = false
+    plan.choose_order(:own(figure))
+  }
+
+  // A browser only reports a change if the field's text differs, but the same figure is an entry
+  // too.
+  fn finish_entry(text: Str) {
+    number = read_number(text.trim()) else return
+    if OwnOrder.of(number) is some(figure) { choose_own(figure) }
+  }
 
   <section id="order">
     <div>
@@ -23,12 +39,18 @@ pub view OrderPanel() {
       <Choice choice={:trend} label="Past sales, extended"/>
       <b>{@projected.trend_order.with_commas()}</b>
       <Choice choice={:own(@order)} label="My own figure"/>
-      <input
-        inputmode="numeric"
-        aria-label="Boards to order"
-        value={@order}
-        on.change={plan.choose_order(:own(value))}
-      />
+      // An `on.input` on the field itself would put its text back after each key.
+      <div on.input={@has_typed = true}>
+        <input
+          inputmode="numeric"
+          aria-label="Boards to order"
+          value={@order}
+          on.change={if @has_typed { choose_own(value) }}
+          on.focus={@has_typed = false}
+          on.keydown={if event.key == "Enter" { finish_entry(value) }}
+          on.blur={if @has_typed { finish_entry(value) }}
+        />
+      </div>
     </div>
     <input
       type="range"
@@ -36,7 +58,7 @@ pub view OrderPanel() {
       min="0"
       max={@slider_end}
       value={@order}
-      on.input={plan.choose_order(:own(value))}
+      on.input={choose_own(value)}
     />
     <Verdict/>
     <Pin/>

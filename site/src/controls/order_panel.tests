@@ -99,11 +99,12 @@ test "any valid entry becomes her own figure, whatever was shown and however she
   (choice, shown) = each(("The suggested order", 47_607), ("Past sales, extended", 24_186))
   finish = each("enter", "shift+enter", "tab", "click")
   for figure in [shown, shown + 1] {
-    for text in ["{figure}", figure.with_commas()] {
+    // The field may keep her commas, so that spelling can be the one that's already shown too.
+    for text in ["{figure}", figure.with_commas(), figure.with_commas()] {
       tab.click(choice)
       tab.type("Boards to order", text)
       if finish == "click" { tab.click(css("#order h3")) } else { tab.press(finish) }
-      expect tab.is_checked("My own figure") and tab.value("Boards to order") == "{figure}"
+      expect tab.is_checked("My own figure") and tab.value("Size of the order") == "{figure}"
     }
   }
 }
@@ -118,4 +119,30 @@ test "tabbing through the field selects nothing, whatever was typed there earlie
   expect tab.is_focused("Boards to order")
   tab.press("tab")
   expect tab.is_checked("Past sales, extended")
+}
+
+test "a figure that's typed key by key isn't chosen until it's finished" {
+  tab = open_tab("/")
+  tab.type("Boards to order", "")
+  for digit in ["5", "1", "2"] { tab.press(digit) }
+  expect tab.value("Boards to order") == "512" and tab.is_checked("The suggested order")
+  tab.press("enter")
+  expect tab.value("Boards to order") == "512" and tab.is_checked("My own figure")
+}
+
+test "a click on the slider wins over the figure that was being typed" {
+  tab = open_tab("/")
+  tab.type("Boards to order", each("47607", "50000"))
+  tab.point_at("Size of the order", 1.0, 8.0)
+  tab.pointer_down()
+  tab.pointer_up()
+  expect tab.value("Boards to order") == "0" and verdict(tab) == ["63,252", "0"]
+}
+
+test "leaving an entry that isn't valid doesn't choose the figure that comes back in its place" {
+  set_time_limit(3m)
+  tab = open_tab("/")
+  tab.type("Boards to order", each("", "lots"))
+  if each(true, false) { tab.press("tab") } else { tab.click(css("#order h3")) }
+  expect tab.value("Boards to order") == "47607" and tab.is_checked("The suggested order")
 }

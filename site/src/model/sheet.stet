@@ -11,12 +11,14 @@ pub type Fault = no_year | repeated(PastYear) | too_wide(PastYear) | bad_figure(
 // `row` counts from 0.
 pub data Refusal { row: Size, fault: Fault }
 
-// A figure may have the commas that spreadsheets copy, if they're in the right places.
-pub fn read_figure(text: Str) -> YearlyFigure? {
-  count = try text.replace(",", "").to_int()
-  if text.has(',') and text != count.with_commas() { return none }
-  YearlyFigure.of(count)
+// A number may have commas, as spreadsheets copy them, if they're in the right places.
+pub fn read_number(text: Str) -> Int? {
+  number = try text.replace(",", "").to_int()
+  if text.has(',') and text != number.with_commas() { return none }
+  number
 }
+
+pub fn read_figure(text: Str) -> YearlyFigure? { YearlyFigure.of(try read_number(text)) }
 
 fn year_of(row: [Text]) -> PastYear? {
   cell = try row.first()
