@@ -13,7 +13,7 @@ test "both scenarios outlast a reload" {
   tab.type(wear, "7")
   tab.type("Size of the order", "51000")
   tab.reload()
-  expect tab.value(wear) == "7" and tab.value("Boards to order") == "51000"
+  expect tab.value(wear) == "7" and tab.value("Boards to order") == "51,000"
   expect dot(tab, 2, "pinned", 2034) == 8334
 }
 
@@ -98,7 +98,7 @@ test "the pinned scenario is just as it was after every kind of edit, a reset an
   tab.reload()
 
   tab.click("Swap with pinned")
-  expect tab.value("Boards to order") == "51000"
+  expect tab.value("Boards to order") == "51,000"
   expect tab.texts(figures) == as_pinned
 }
 
@@ -133,7 +133,7 @@ test "undoing a reset keeps the edits that were made since" {
   tab.type("Size of the order", "51000")
   tab.click("Undo")
   expect tab.value(wear) == "7"
-  expect tab.value("Back in stock after") == "3" and tab.value("Boards to order") == "51000"
+  expect tab.value("Back in stock after") == "3" and tab.value("Boards to order") == "51,000"
 }
 
 test "Undo doesn't overwrite a pin that this tab has yet to hear of" {

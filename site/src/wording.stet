@@ -55,6 +55,12 @@ pub fn fate(outcome: Outcome) -> Text {
 pub fn pasted(count: Int) -> Text { "The paste replaced {counted(count, "figure")}." }
 
 pub const figure_rule = "must be a whole number from 0 to 5,000,000"
+pub const order_rule = "must be a whole number from 0 to 999,999,999"
+
+pub fn refused_entry(label: Str, entry: Str, rule: Str) -> Text {
+  given = if entry.is_blank() { "blank" } else { quoted(entry.trim()) }
+  "Nothing was changed. {label} {rule}, and not {given}."
+}
 
 pub fn refused_paste(refusal: Refusal, rows: [List<Text>]) -> Text {
   start = (rows[refusal.row].first() else "").trim()

@@ -40,7 +40,7 @@ test "the main points and the order panel tell the three orders apart" {
   expect points[5..] == in_sentence(current.outcome_of(from_sales))
 
   expect numbers(tab, "#order b") == [suggested, from_sales]
-  expect tab.value("Boards to order") == "{chosen.order}"
+  expect tab.value("Boards to order") == chosen.order.with_commas()
   expect numbers(tab, "#order dd")
     == [chosen.unmet(), pinned.outcome.unmet(), chosen.left_over(), pinned.outcome.left_over()]
 

@@ -3,7 +3,6 @@ section { display: flex; flex-direction: column; justify-content: space-between;
 .choices { display: grid; grid-template-columns: 1fr 7rem; gap: 0.2rem; align-items: center; font-variant-numeric: tabular-nums }
 b { padding-right: 0.55rem; text-align: end }
 input[inputmode] { width: 100%; min-height: 0; height: 1.8rem; padding: 0 0.5rem; font-weight: 700; text-align: end }
-input:invalid { border-color: var(--unmet); outline-color: var(--unmet) }
 input[type="range"] { width: 100%; margin: 0 }
 
 dl { display: grid; grid-template-columns: 1fr 1fr; gap: 1rem; margin: 0 }

@@ -3,6 +3,8 @@ import ../model/scenario { OrderChoice, OwnOrder }
 import ../model/sheet { read_number }
 import ../model/years { last_year }
 import ../plan
+import ../wording
+import ./entry { refuse }
 import ./pin { Pin }
 
 pub view OrderPanel() {
@@ -24,8 +26,11 @@ pub view OrderPanel() {
   // A browser only reports a change if the field's text differs, but the same figure is an entry
   // too.
   fn finish_entry(text: Str) {
-    number = read_number(text.trim()) else return
-    if OwnOrder.of(number) is some(figure) { choose_own(figure) }
+    @has_typed = false
+    match read_order(text.trim()) {
+      some(figure) => choose_own(figure)
+      none => refuse("Your own figure", text, wording.order_rule)
+    }
   }
 
   <section id="order">
@@ -44,8 +49,8 @@ pub view OrderPanel() {
         <input
           inputmode="numeric"
           aria-label="Boards to order"
-          value={@order}
-          on.change={if @has_typed { choose_own(value) }}
+          value={@order.with_commas()}
+          on.change={if @has_typed { finish_entry(value) }}
           on.focus={@has_typed = false}
           on.keydown={if event.key == "Enter" { finish_entry(value) }}
           on.blur={if @has_typed { finish_entry(value) }}
@@ -64,6 +69,8 @@ pub view OrderPanel() {
     <Pin/>
   </section>
 }
+
+fn read_order(text: Str) -> OwnOrder? { OwnOrder.of(try read_number(text)) }
 
 view Choice(choice: OrderChoice, label: Str) {
   <label>

@@ -30,7 +30,7 @@ test "one board fewer than suggested falls short, and any more are left over" {
   enter_order(tab, "47606")
   expect verdict(tab) == ["1", "0"] and tab.is_checked("My own figure")
   tab.type("Size of the order", "50000")
-  expect verdict(tab) == ["0", "2,393"] and tab.value("Boards to order") == "50000"
+  expect verdict(tab) == ["0", "2,393"] and tab.value("Boards to order") == "50,000"
   expect tab.is_visible("Figure 3: Stock lasts, with 2,393 to spare")
 }
 
@@ -38,9 +38,9 @@ test "the planner's own figure stays fixed, while the suggested one follows the 
   tab = open_tab("/")
   tab.click("My own figure")
   tab.type("Failed boards sent back", "0")
-  expect tab.value("Boards to order") == "47607" and verdict(tab) == ["15,645", "0"]
+  expect tab.value("Boards to order") == "47,607" and verdict(tab) == ["15,645", "0"]
   tab.click("The suggested order")
-  expect tab.value("Boards to order") == "63252" and verdict(tab) == ["0", "0"]
+  expect tab.value("Boards to order") == "63,252" and verdict(tab) == ["0", "0"]
 }
 
 test "an order can be typed with commas, as the page prints it, and past the slider's end" {
@@ -55,6 +55,21 @@ test "an entry that isn't a number of boards changes nothing" {
   expect verdict(tab) == ["0", "0"] and tab.is_checked("The suggested order")
 }
 
+test "a refusal says once what's allowed, however she finishes the entry" {
+  set_time_limit(3m)
+  tab = open_tab("/")
+  (text, quoted) = each(("50k", "“50k”"), ("1000000000", "“1000000000”"), ("", "blank"))
+  tab.type("Boards to order", text)
+  if each(true, false) { tab.press("enter") }
+  tab.press("tab")
+  expect tab.count(css(".toast")) == 1
+    and tab.has_text(
+      css(".toast"),
+      "Nothing was changed. Your own figure must be a whole number from 0 to 999,999,999, and not {quoted}.",
+    )
+  expect tab.value("Boards to order") == "47,607" and tab.is_checked("The suggested order")
+}
+
 test "the slider catches up with a figure that was past its end, once the end has moved" {
   tab = open_tab("/")
   enter_order(tab, "90000")
@@ -67,7 +82,7 @@ test "the planner's own figure can be brought back after she chooses another ord
   enter_order(tab, "51234")
   tab.click("The suggested order")
   tab.click("Undo")
-  expect tab.value("Boards to order") == "51234" and tab.is_checked("My own figure")
+  expect tab.value("Boards to order") == "51,234" and tab.is_checked("My own figure")
 }
 
 test "her own figure stays on offer through both other orders, until she enters a new one" {
@@ -76,7 +91,7 @@ test "her own figure stays on offer through both other orders, until she enters 
   tab.click("The suggested order")
   tab.click("Past sales, extended")
   tab.click("Undo")
-  expect tab.value("Boards to order") == "51234"
+  expect tab.value("Boards to order") == "51,234"
 
   tab.click("The suggested order")
   expect tab.has_text(css(".toast"), "Your own figure of 51,234 boards was dropped.")
@@ -90,7 +105,7 @@ test "entering the figure that's already shown fixes it in place" {
   expect tab.is_checked("My own figure")
   tab.type("Wear sets in after", "7")
   expect tab.texts(css("#order b"))[0] == "66,825"
-  expect tab.value("Boards to order") == "47607" and verdict(tab) == ["23,708", "0"]
+  expect tab.value("Boards to order") == "47,607" and verdict(tab) == ["23,708", "0"]
 }
 
 test "any valid entry becomes her own figure, whatever was shown and however she finishes it" {
@@ -99,12 +114,12 @@ test "any valid entry becomes her own figure, whatever was shown and however she
   (choice, shown) = each(("The suggested order", 47_607), ("Past sales, extended", 24_186))
   finish = each("enter", "shift+enter", "tab", "click")
   for figure in [shown, shown + 1] {
-    // The field may keep her commas, so that spelling can be the one that's already shown too.
     for text in ["{figure}", figure.with_commas(), figure.with_commas()] {
       tab.click(choice)
       tab.type("Boards to order", text)
       if finish == "click" { tab.click(css("#order h3")) } else { tab.press(finish) }
       expect tab.is_checked("My own figure") and tab.value("Size of the order") == "{figure}"
+      expect tab.value("Boards to order") == figure.with_commas()
     }
   }
 }
@@ -144,5 +159,5 @@ test "leaving an entry that isn't valid doesn't choose the figure that comes bac
   tab = open_tab("/")
   tab.type("Boards to order", each("", "lots"))
   if each(true, false) { tab.press("tab") } else { tab.click(css("#order h3")) }
-  expect tab.value("Boards to order") == "47607" and tab.is_checked("The suggested order")
+  expect tab.value("Boards to order") == "47,607" and tab.is_checked("The suggested order")
 }
