@@ -1,7 +1,8 @@
 // The sentences that change with the figures.
 import ./model/fleet { Batch }
 import ./model/levers { Lever }
-import ./model/projection { Outcome, Projection }
+import ./model/outcome { Outcome }
+import ./model/projection { Projection }
 import ./model/scenario { Scenario }
 import ./model/sheet { Refusal }
 import ./model/years { first_year, order_year }

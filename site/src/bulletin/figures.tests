@@ -2,7 +2,8 @@
 import test_tabs { BrowserTab, css }
 import ../model/fleet { YearlyFigure }
 import ../model/levers { Lever }
-import ../model/projection { Outcome, Projection }
+import ../model/outcome { Outcome }
+import ../model/projection { Projection }
 import ../samples { open_sample }
 
 with test_tabs

@@ -1,6 +1,6 @@
 // What the bulletin's tables share. Their rows have an order that means something, so none sorts.
 import extra/data_table { Column, Width }
-import ../model/projection { Outcome }
+import ../model/outcome { Outcome }
 
 pub fn heading_column(field: Str, label: Str) -> Column {
   data_table.column(field, label, sortable: false, cell_class: "wrap")

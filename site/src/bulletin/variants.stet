@@ -1,7 +1,8 @@
 import fields
 import extra/data_table
 import ../model/levers { Lever }
-import ../model/projection { Outcome, Projection }
+import ../model/outcome { Outcome }
+import ../model/projection { Projection }
 import ../model/scenario { Scenario }
 import ../plan
 import ../wording

@@ -1,4 +1,4 @@
-import ../model/projection { Outcome }
+import ../model/outcome { Outcome }
 import ../model/stock { StockYear }
 import ../model/years { last_year, order_year }
 import ../plan

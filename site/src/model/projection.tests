@@ -22,6 +22,16 @@ test "an order that's sized on past sales runs out early" {
   expect outcome.unmet() == 29_686 and outcome.first_short_year() == 2032
 }
 
+test "stock on hand comes off both orders, and opens the ledger with the chosen one" {
+  some_stock = Projection(Scenario { ..principal, on_hand: 5000 })
+  expect some_stock.suggested_order == 42_607 and some_stock.trend_order == 19_186
+  expect some_stock.outcome.years == Projection(principal).outcome.years
+
+  plenty = Projection(Scenario { ..principal, on_hand: 70_000 })
+  expect plenty.suggested_order == 0 and plenty.trend_order == 0
+  expect plenty.outcome.left_over() == 22_393
+}
+
 test "a small fleet's fractions of a failure add up to whole boards" {
   var small = principal
   for i in 0..15 { small.fleet.batches[i].installed = 80 }
@@ -51,16 +61,19 @@ test "any figures that can be entered give an order that just lasts" (
   failures: curves.Failures,
   median_life: curves.MedianLife,
   refurbishment: stock.Refurbishment,
+  on_hand: stock.OnHand,
 ) {
   batches = List.filled_by(15, i => fleet.Batch { year: 2012 + i, installed: installed[i] })
-  projection = Projection(Scenario {
+  scenario = Scenario {
     fleet: fleet.Fleet { batches, failures, median_life },
     sales,
     refurbishment,
     order: :suggested,
-  })
+  }
 
-  order = projection.suggested_order
-  expect projection.outcome.unmet() == 0
-  expect order == 0 or projection.outcome_of(order - 1).unmet() > 0
+  for projection in [Projection(scenario), Projection(Scenario { ..scenario, on_hand })] {
+    order = projection.suggested_order
+    expect projection.outcome.unmet() == 0
+    expect order == 0 or projection.outcome_of(order - 1).unmet() > 0
+  }
 }

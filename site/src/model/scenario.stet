@@ -2,7 +2,7 @@
 import json { Json }
 import ./curves { Failures }
 import ./fleet { Batch, Fleet, YearlyFigure }
-import ./stock { Refurbishment }
+import ./stock { OnHand, Refurbishment }
 import ./years { PastYear, first_year, past_year_count }
 
 // The limit is above what the largest fleet would need if every board failed every year.
@@ -18,6 +18,7 @@ pub data Scenario {
   sales: List<YearlyFigure>,
   refurbishment: Refurbishment,
   order: OrderChoice,
+  on_hand: OnHand = 0,
 }
   where sales.size == past_year_count
     and fleet.batches.size == past_year_count
@@ -49,6 +50,7 @@ pub fn Scenario.correct(edit self, correction: Correction) {
   claim @figure(correction.year, correction.measure) == correction.count
   claim @fleet.failures == old @fleet.failures and @fleet.median_life == old @fleet.median_life
   claim @refurbishment == old @refurbishment and @order == old @order
+  claim @on_hand == old @on_hand
 
   row = correction.year - first_year
   match correction.measure {

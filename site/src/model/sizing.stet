@@ -1,19 +1,27 @@
 // The smallest order that lasts.
 import ./percent { Count, whole_share }
-import ./stock { Refurbishment, StockYear, is_in_range, is_ledger_of, most_needed }
+import ./stock { OnHand, Refurbishment, StockYear, is_in_range, is_ledger_of, most_needed }
 
 // While every repair is made, the boards that come back depend on demand alone. So the stock falls
-// by the same amounts whatever was ordered, and the order has to cover its deepest fall. That may
-// come before the last year, if refurbished boards later arrive faster than they're needed.
-pub spec fn is_smallest_order(order: Count, demand: [Count], refurbishment: Refurbishment) -> Bool {
-  (every count in 0..=demand.size { fall_after(count, demand, refurbishment) <= order })
-    and (any count in 0..=demand.size { fall_after(count, demand, refurbishment) == order })
+// by the same amounts whatever was ordered, and the order has to cover as much of its deepest fall
+// as the stock on hand doesn't. That fall may come before the last year, if refurbished boards
+// later arrive faster than they're needed.
+pub spec fn is_smallest_order(
+  order: Count,
+  on_hand: OnHand,
+  demand: [Count],
+  refurbishment: Refurbishment,
+) -> Bool {
+  supply = order + on_hand
+  (every count in 0..=demand.size { fall_after(count, demand, refurbishment) <= supply })
+    and (order == 0
+      or any count in 0..=demand.size { fall_after(count, demand, refurbishment) == supply })
 }
 
-pub fn smallest_order(demand: [Count], refurbishment: Refurbishment) -> Count {
+pub fn smallest_order(on_hand: OnHand, demand: [Count], refurbishment: Refurbishment) -> Count {
   proved require is_in_range(demand)
   claim never panics
-  claim is_smallest_order(result, demand, refurbishment)
+  claim is_smallest_order(result, on_hand, demand, refurbishment)
   claim result <= 10 * most_needed
 
   var fall = 0, deepest = 0
@@ -24,7 +32,7 @@ pub fn smallest_order(demand: [Count], refurbishment: Refurbishment) -> Count {
     deepest = max(deepest, fall)
   }
 
-  deepest
+  max(deepest - on_hand, 0)
 }
 
 // The ledger has no unmet demand with the suggested order or any larger one, and has some with
@@ -33,14 +41,15 @@ pub proof fn only_that_much_lasts(
   years: [StockYear],
   order: Count,
   smallest: Count,
+  on_hand: OnHand,
   demand: [Count],
   refurbishment: Refurbishment,
 ) {
-  require is_ledger_of(years, order, demand, refurbishment)
-  require is_smallest_order(smallest, demand, refurbishment)
+  require is_ledger_of(years, order + on_hand, demand, refurbishment)
+  require is_smallest_order(smallest, on_hand, demand, refurbishment)
   claim (every year in years { year.unmet == 0 }) == (order >= smallest)
 
-  stock_follows_the_fall(years, demand.size, order, demand, refurbishment)
+  stock_follows_the_fall(years, demand.size, order + on_hand, demand, refurbishment)
 }
 
 // The refurbished boards that arrive in a year, if every earlier repair was made.
@@ -64,19 +73,19 @@ spec fn fall_after(count: Int, demand: [Count], refurbishment: Refurbishment) ->
 proof fn stock_follows_the_fall(
   years: [StockYear],
   count: Int,
-  order: Count,
+  supply: Int,
   demand: [Count],
   refurbishment: Refurbishment,
 ) {
-  require 0 <= count <= demand.size and is_ledger_of(years, order, demand, refurbishment)
+  require 0 <= count <= demand.size and is_ledger_of(years, supply, demand, refurbishment)
 
   spec has_lasted = every i in 0..count { years[i].unmet == 0 }
-  claim has_lasted == every n in 0..=count { fall_after(n, demand, refurbishment) <= order }
+  claim has_lasted == every n in 0..=count { fall_after(n, demand, refurbishment) <= supply }
   claim if has_lasted and count > 0 {
-    years[count - 1].closing == order - fall_after(count, demand, refurbishment)
+    years[count - 1].closing == supply - fall_after(count, demand, refurbishment)
   }
 
   if count > 0 {
-    stock_follows_the_fall(years, count - 1, order, demand, refurbishment)
+    stock_follows_the_fall(years, count - 1, supply, demand, refurbishment)
   }
 }

@@ -3,6 +3,11 @@ import ./percent { Count, Percent, whole_share }
 
 pub type Turnaround = Int where 1 <= it <= 3
 
+pub const most_on_hand = 5_000_000
+
+// The boards that the planner already has. They and the order are the first year's supply.
+pub type OnHand = Int where 0 <= it <= most_on_hand
+
 // A repair swaps a board from stock for a failed one. `return_rate` of those are sent back, and
 // `success_rate` of the returns are refurbished, to arrive in stock `turnaround` years later.
 pub data Refurbishment { return_rate: Percent, success_rate: Percent, turnaround: Turnaround }
@@ -41,7 +46,7 @@ fn run_year(opening: Count, arrivals: Count, needed: Count, return_rate: Percent
 // that came back a whole turnaround earlier.
 pub spec fn is_ledger_of(
   years: [StockYear],
-  order: Count,
+  supply: Int,
   demand: [Count],
   refurbishment: Refurbishment,
 ) -> Bool {
@@ -49,7 +54,7 @@ pub spec fn is_ledger_of(
   years.size == demand.size and every i in 0..years.size {
     due = if i < delay { 0 } else { years[i - delay].returned }
     years[i].needed == demand[i]
-      and years[i].opening == (if i == 0 { order } else { years[i - 1].closing })
+      and years[i].opening == (if i == 0 { supply } else { years[i - 1].closing })
       and years[i].arrivals == due * refurbishment.success_rate.units / 1000
       and years[i].returned == years[i].issued * refurbishment.return_rate.units / 1000
   }
@@ -66,18 +71,18 @@ pub spec fn is_in_range(demand: [Count]) -> Bool {
   demand.size <= 10 and every needed in demand { needed <= most_needed }
 }
 
-// Runs an order down through each year's demand. What's unmet is lost, and isn't carried forward.
-pub fn ledger(order: Count, demand: [Count], refurbishment: Refurbishment) -> List<StockYear> {
-  proved require order <= largest_order and is_in_range(demand)
+// Runs a supply down through each year's demand. What's unmet is lost, and isn't carried forward.
+pub fn ledger(supply: Count, demand: [Count], refurbishment: Refurbishment) -> List<StockYear> {
+  proved require supply <= largest_order + most_on_hand and is_in_range(demand)
   claim never panics
-  claim is_ledger_of(result, order, demand, refurbishment)
+  claim is_ledger_of(result, supply, demand, refurbishment)
 
   var years = List<StockYear>()
   for i, needed in demand {
     invariant every year in years { year.returned <= most_needed }
-    invariant if i > 0 { years[i - 1].closing <= order + i * most_needed }
+    invariant if i > 0 { years[i - 1].closing <= supply + i * most_needed }
 
-    opening = years.last()?.closing else order
+    opening = years.last()?.closing else supply
     due = if i < refurbishment.turnaround {
       0
     } else {
@@ -94,12 +99,12 @@ pub fn ledger(order: Count, demand: [Count], refurbishment: Refurbishment) -> Li
 // By the end of any year, no more boards have been refurbished than had come back before it began.
 pub proof fn nothing_is_refurbished_early(
   years: [StockYear],
-  order: Count,
+  supply: Int,
   demand: [Count],
   refurbishment: Refurbishment,
   year: Size,
 ) {
-  require is_ledger_of(years, order, demand, refurbishment) and year < years.size
+  require is_ledger_of(years, supply, demand, refurbishment) and year < years.size
   claim years[..year + 1].sum(it => it.arrivals) <= years[..year].sum(it => it.returned)
 
   arrivals_trail_returns(years, refurbishment.turnaround, year + 1)
@@ -117,15 +122,15 @@ proof fn arrivals_trail_returns(years: [StockYear], delay: Turnaround, count: In
   if count > 0 { arrivals_trail_returns(years, delay, count - 1) }
 }
 
-// Every board that was ordered or refurbished has either been issued or is still on the shelf.
+// Every board that was supplied or refurbished has either been issued or is still on the shelf.
 pub proof fn no_board_is_lost(
   years: [StockYear],
-  order: Count,
+  supply: Int,
   demand: [Count],
   refurbishment: Refurbishment,
   year: Size,
 ) {
-  require is_ledger_of(years, order, demand, refurbishment) and year < years.size
-  claim order + years[..year + 1].sum(it => it.arrivals)
+  require is_ledger_of(years, supply, demand, refurbishment) and year < years.size
+  claim supply + years[..year + 1].sum(it => it.arrivals)
     == years[..year + 1].sum(it => it.issued) + years[year].closing
 }

@@ -39,6 +39,7 @@ pub fn undone(before: Scenario, after: Scenario, now: Scenario) -> Scenario {
       turnaround: versions.pick(it => it.refurbishment.turnaround),
     },
     order: versions.pick(it => it.order),
+    on_hand: versions.pick(it => it.on_hand),
   }
 }
 
@@ -49,7 +50,7 @@ fn Versions.pick<T: Equal + Copy + Owned>(self, figure: fn(Scenario) -> T) -> T 
 }
 
 // Each thing in a scenario that can be changed by itself.
-type Figure = assumption(Lever) | installed(PastYear) | sold(PastYear) | order
+type Figure = assumption(Lever) | installed(PastYear) | sold(PastYear) | order | on_hand
 
 spec fn Figure.agrees(self, a: Scenario, b: Scenario) -> Bool {
   match self {
@@ -57,5 +58,6 @@ spec fn Figure.agrees(self, a: Scenario, b: Scenario) -> Bool {
     :installed(year) => a.fleet.batches[year - first_year] == b.fleet.batches[year - first_year]
     :sold(year) => a.sales[year - first_year] == b.sales[year - first_year]
     :order => a.order == b.order
+    :on_hand => a.on_hand == b.on_hand
   }
 }
