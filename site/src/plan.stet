@@ -7,6 +7,7 @@ import ./model/pinning { Plan }
 import ./model/projection { Projection }
 import ./model/scenario { Correction, OrderChoice, OwnOrder, Scenario, principal }
 import ./model/sheet { corrections_by_year }
+import ./model/stock { OnHand }
 import ./model/undo { undone }
 import ./wording { boards }
 
@@ -32,6 +33,8 @@ fn newest() -> Scenario {
 pub fn move_lever(lever: Lever, position: Int) {
   change_current(it => it = lever.moved(it, position))
 }
+
+pub fn set_on_hand(count: OnHand) { change_current(it => it.on_hand = count) }
 
 pub fn choose_order(order: OrderChoice) {
   before = newest().order

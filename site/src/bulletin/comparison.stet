@@ -99,6 +99,10 @@ fn changed_inputs(pinned: Scenario, current: Scenario) -> List<Difference> {
     }
   }
 
+  if pinned.on_hand != current.on_hand {
+    rows.push(difference("Stock on hand", pinned.on_hand, current.on_hand))
+  }
+
   if pinned.fleet.batches != current.fleet.batches {
     rows.push(difference("Boilers installed", pinned.fleet.installed(), current.fleet.installed()))
     rows += changed_years("Installed", :installed, pinned, current)

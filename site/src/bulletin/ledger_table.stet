@@ -42,8 +42,13 @@ pub view LedgerTable() {
   <section id="ledger">
     <h2>"Stock, year by year"</h2>
     <p>
-      "Your order of {wording.boards(@outcome.order)} is the opening stock for {order_year}. After "
-      "that, the only arrivals are refurbished boards."
+      "Your order of {wording.boards(@outcome.order)} "
+      if @outcome.on_hand == 0 {
+        "is"
+      } else {
+        "and the {@outcome.on_hand.with_commas()} on hand make"
+      }
+      " the opening stock for {order_year}. After that, the only arrivals are refurbished boards."
     </p>
     <data_table.Table table={@table} label="Stock, year by year" cards={false} class="pin-first">
       view cell(row, field) {

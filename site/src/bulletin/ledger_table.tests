@@ -1,4 +1,5 @@
-import test_tabs { open_tab }
+import test_tabs { css, open_tab }
+import ../controls/typing { enter }
 import ./rows { rows_of }
 
 with test_tabs
@@ -29,4 +30,17 @@ test "the download has the ledger as it stands" {
   expect lines.size == 11
   expect lines[0] == "year,opening,arrivals,issued,closing,needed,unmet,returned"
   expect lines[6] == "2032,5378,1951,7329,0,7864,535,5130"
+}
+
+test "the first year opens with the order and the stock on hand, here and in the download" {
+  tab = open_tab("/")
+  enter(tab, "Stock on hand", "5000")
+  expect tab.has_text(
+    css("#ledger > p"),
+    "Your order of 42,607 boards and the 5,000 on hand make the opening stock for 2027.",
+  )
+  expect rows_of(tab, "#ledger")[0].starts_with("2027 | 47,607 | 0 | 2,657 | 44,950 |")
+  tab.click("Download as CSV")
+  text = tab.downloads()[0].text()
+  expect text.lines()[1] == "2027,47607,0,2657,44950,2657,0,1859"
 }

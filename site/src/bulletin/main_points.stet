@@ -11,7 +11,11 @@ pub view MainPoints() {
     <div class="lead">
       <dt>"Suggested last order"</dt>
       <dd id="suggested-order">{boards(@projected.suggested_order)}</dd>
-      <dd>"The smallest order that meets every repair to the end of {last_year}."</dd>
+      <dd>
+        "The smallest order that meets every repair to the end of {last_year}"
+        if plan.current.on_hand > 0 { ", with {plan.current.on_hand.with_commas()} on hand" }
+        "."
+      </dd>
     </div>
     <div>
       <dt>"Demand over ten years"</dt>

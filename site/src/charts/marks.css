@@ -1,3 +1,4 @@
+.on_hand { fill: light-dark(#8a939c, #7d8791) }
 .order { fill: var(--foreground) }
 .stock { fill: var(--stock) }
 .issued { fill: light-dark(#b1c7dc, #3f5a73) }

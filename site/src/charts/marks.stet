@@ -2,7 +2,7 @@
 import ./scale { Scale }
 
 // Each mark's name is its class in marks.css.
-pub type Mark = order | stock | issued | refurbished | unmet | chosen | sales | trend | pinned
+pub type Mark = on_hand | order | stock | issued | refurbished | unmet | chosen | sales | trend | pinned
 
 // The left and right edges of a bar, as fractions of its column. Arrivals and issues share one.
 table edges(mark: Mark) -> (F64, F64) {

@@ -1,9 +1,10 @@
 // The parts that the three charts share.
 import ../model/years { order_year }
+import ../plan
 import ../spotlight
 import ./scale { Scale }
 
-// The stock chart shows the order itself in the column before the first promised year.
+// The stock chart shows the order and any stock on hand in the column before the first promised year.
 pub const order_column = order_year - 1
 
 pub view Figure(number: Int, title: Str, measure: Str, children: view()) {
@@ -82,7 +83,7 @@ view PastAndPromisedYears(scale: Scale) {
 
 view OrderAndPromisedYears(scale: Scale) {
   <g class="every-year">
-    <ColumnLabel x={scale.center(order_column)} label="Order"/>
+    <ColumnLabel x={scale.center(order_column)} label={if plan.current.on_hand == 0 { "Order" } else { "Start" }}/>
     for year in order_year..=scale.last_year {
       <ColumnLabel x={scale.center(year)} label="{year}"/>
     }

@@ -21,7 +21,14 @@ pub view StockChart() {
     measure="Boards in stock at each year’s end, with unmet demand below zero"
   >
     <Plot scale={@scale} label="Year in the stock chart">
-      <Bar scale={@scale} mark={:order} year={order_column} from={0} to={@outcome.order}/>
+      <Bar scale={@scale} mark={:on_hand} year={order_column} from={0} to={@outcome.on_hand}/>
+      <Bar
+        scale={@scale}
+        mark={:order}
+        year={order_column}
+        from={@outcome.on_hand}
+        to={@outcome.years[0].opening}
+      />
       for i, line in @outcome.years key i {
         <YearBars scale={@scale} year={order_year + i} line={line}/>
       }
@@ -33,6 +40,10 @@ pub view StockChart() {
       <Entry mark={:issued} label="Issued" amount={shown?.issued}/>
       <Entry mark={:stock} label="Closing stock" amount={shown?.closing}/>
       <Entry mark={:unmet} label="Unmet" amount={shown?.unmet}/>
+      if @outcome.on_hand > 0 {
+        <Entry mark={:on_hand} label="On hand" amount={@outcome.on_hand}/>
+        <Entry mark={:order} label="Order" amount={@outcome.order}/>
+      }
       if plan.pinned is some(other) {
         line = in_spotlight(other.outcome.years, order_year)
         <Entry mark={:pinned} label="Pinned stock" amount={line?.closing}/>
@@ -44,7 +55,7 @@ pub view StockChart() {
 
 // A year never has both closing stock and unmet demand, so one line can show the two.
 fn levels(outcome: Outcome) -> List<Int> {
-  [Int(outcome.order)] + outcome.years.map(line => line.closing - line.unmet)
+  [Int(outcome.years[0].opening)] + outcome.years.map(line => line.closing - line.unmet)
 }
 
 // Arrivals climb from last year's level, and issues come down from there to this year's.

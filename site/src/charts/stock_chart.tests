@@ -1,5 +1,6 @@
 import test_tabs { css, open_tab }
-import ./reading { bar, position }
+import ../controls/typing { enter }
+import ./reading { bar, dot, key_of, position }
 
 with test_tabs
 
@@ -21,4 +22,15 @@ test "a year's stock stands over its own label" {
   middle = position(tab, mark, "x") + position(tab, mark, "width") / 2.0
   expect tab.texts(css(label)) == ["2031"]
   expect middle.to_fixed(3) == position(tab, label, "x").to_fixed(3)
+}
+
+test "the order stands on the stock on hand, and a pinned line starts from the two together" {
+  tab = open_tab("/")
+  enter(tab, "Stock on hand", "5000")
+  expect bar(tab, 3, ".on_hand[data-year]") == (0, 5000)
+  expect bar(tab, 3, ".order[data-year]") == (5000, 47_607)
+  expect key_of(tab, 3)[4..] == ["On hand 5,000", "Order 42,607"]
+  expect tab.texts(css("#figure-3 .year")).first() == "Start"
+  tab.click("Pin this scenario")
+  expect dot(tab, 3, "pinned", 2026) == 47_607
 }

@@ -1,8 +1,8 @@
 section { display: flex; flex-direction: column; justify-content: space-between; gap: 0.45rem; padding: 0.7rem 1.1rem 0.9rem; background: var(--secondary); font-size: 0.9rem }
 
 .choices { display: grid; grid-template-columns: 1fr 7rem; gap: 0.2rem; align-items: center; font-variant-numeric: tabular-nums }
+.on-hand { display: flex; align-items: center; justify-content: space-between; font-size: inherit; font-weight: 400 }
 b { padding-right: 0.55rem; text-align: end }
-input[inputmode] { width: 100%; min-height: 0; height: 1.8rem; padding: 0 0.5rem; font-weight: 700; text-align: end }
 input[type="range"] { width: 100%; margin: 0 }
 
 dl { display: grid; grid-template-columns: 1fr 1fr; gap: 1rem; margin: 0 }

@@ -1,10 +1,11 @@
 import ../charts/scale { Axis }
 import ../model/scenario { OrderChoice, OwnOrder }
 import ../model/sheet { read_number }
+import ../model/stock { OnHand }
 import ../model/years { last_year }
 import ../plan
 import ../wording
-import ./entry { refuse }
+import ./entry { Field, refuse }
 import ./pin { Pin }
 
 pub view OrderPanel() {
@@ -47,6 +48,7 @@ pub view OrderPanel() {
       // An `on.input` on the field itself would put its text back after each key.
       <div on.input={@has_typed = true}>
         <input
+          class="entry"
           inputmode="numeric"
           aria-label="Boards to order"
           value={@order.with_commas()}
@@ -65,12 +67,29 @@ pub view OrderPanel() {
       value={@order}
       on.input={choose_own(value)}
     />
+    <StockOnHand/>
     <Verdict/>
     <Pin/>
   </section>
 }
 
 fn read_order(text: Str) -> OwnOrder? { OwnOrder.of(try read_number(text)) }
+
+fn read_on_hand(text: Str) -> OnHand? { OnHand.of(try read_number(text)) }
+
+view StockOnHand() {
+  <label class="on-hand">
+    "Stock on hand"
+    <Field
+      label="Stock on hand"
+      inputmode="numeric"
+      shown={plan.current.on_hand.with_commas()}
+      rule={wording.figure_rule}
+      read_entry={read_on_hand}
+      on.enter={plan.set_on_hand(value)}
+    />
+  </label>
+}
 
 view Choice(choice: OrderChoice, label: Str) {
   <label>

@@ -1,15 +1,13 @@
 import test_tabs { BrowserTab, css, open_tab }
 import ../charts/reading { bar, key_of }
+import ./typing { enter }
 
 with test_tabs
 
 // The repairs that are unmet, and the boards that are left over.
 fn verdict(tab: BrowserTab) -> List<Text> { tab.texts(css("#order dd")) }
 
-fn enter_order(tab: BrowserTab, text: Str) {
-  tab.type("Boards to order", text)
-  tab.press("enter")
-}
+fn enter_order(tab: BrowserTab, text: Str) { enter(tab, "Boards to order", text) }
 
 test "ordering on past sales shows the shortage apart from the stock" {
   tab = open_tab("/")
@@ -160,4 +158,28 @@ test "leaving an entry that isn't valid doesn't choose the figure that comes bac
   tab.type("Boards to order", each("", "lots"))
   if each(true, false) { tab.press("tab") } else { tab.click(css("#order h3")) }
   expect tab.value("Boards to order") == "47,607" and tab.is_checked("The suggested order")
+}
+
+test "stock on hand comes off the suggested order and the one from past sales" {
+  tab = open_tab("/")
+  enter(tab, "Stock on hand", "5000")
+  expect tab.value("Stock on hand") == "5,000" and tab.is_checked("The suggested order")
+  expect tab.texts(css("#order b")) == ["42,607", "19,186"] and verdict(tab) == ["0", "0"]
+  expect tab.is_visible(
+    "The smallest order that meets every repair to the end of 2036, with 5,000 on hand."
+  )
+  enter(tab, "Stock on hand", "70,000")
+  expect tab.texts(css("#order b")) == ["0", "0"] and verdict(tab) == ["0", "22,393"]
+}
+
+test "a stock on hand that isn't allowed changes nothing, and the page says what is" {
+  set_time_limit(3m)
+  tab = open_tab("/")
+  text = each("5,000,001", "-1", "5k")
+  enter(tab, "Stock on hand", text)
+  expect tab.has_text(
+    css(".toast"),
+    "Stock on hand must be a whole number from 0 to 5,000,000, and not “{text}”.",
+  )
+  expect tab.value("Stock on hand") == "0" and tab.is_disabled("Reset")
 }

@@ -1,0 +1,6 @@
+import test_tabs { BrowserTab }
+
+pub fn enter(tab: BrowserTab, field: Str, text: Str) {
+  tab.type(field, text)
+  tab.press("enter")
+}
