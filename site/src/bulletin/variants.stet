@@ -1,33 +1,15 @@
 import fields
 import extra/data_table
-import ../model/levers { Lever }
+import ../model/forecast { Forecast }
 import ../model/outcome { Outcome }
-import ../model/projection { Projection }
-import ../model/scenario { Scenario }
+import ../model/variants { Variant }
 import ../plan
 import ../wording
 import ./tables { OutcomeCell, figure_column, heading_column }
 
-pub table Variant    | label: Str                         | lever: Lever  | shift: Int {
-  earlier_wear       | "Wear sets in sooner"              | :wear_age     | -2
-  later_wear         | "Wear sets in later"               | :wear_age     | 2
-  more_failures      | "More worn boards fail"            | :worn_rate    | 20
-  fewer_failures     | "Fewer worn boards fail"           | :worn_rate    | -20
-  longer_lives       | "Boilers are kept longer"          | :median_life  | 2
-  shorter_lives      | "Boilers are retired sooner"       | :median_life  | -2
-  less_refurbishment | "Fewer returns can be refurbished" | :success_rate | -20
-  more_refurbishment | "More returns can be refurbished"  | :success_rate | 20
-}
-
-// A variant moves its lever only as far as the slider goes.
-fn Variant.applied_to(self, scenario: Scenario) -> Scenario {
-  position = @lever.position(scenario) + @shift
-  @lever.moved(scenario, position.clamp(@lever.least, @lever.most))
-}
-
 // How the planner's order fares if this variant comes true.
-fn Variant.outcome(self) -> Outcome {
-  Projection(@applied_to(plan.current)).outcome_of(plan.projected.outcome.order)
+fn outcome_in(variant: Variant) -> Outcome {
+  Forecast(variant.applied_to(plan.current)).outcome_of(plan.projected.outcome.order)
 }
 
 pub data VariantRow { variant: Variant }
@@ -35,9 +17,9 @@ pub VariantRow is fields.Fields
 
 pub view Variants() {
   live order = plan.projected.outcome.order
-  live possible = Variant.all.filter(it => it.applied_to(plan.current) != plan.current)
+  live possible = Variant.all.filter(it => it.can_move(plan.current))
   live rows = @possible.map(variant => VariantRow { variant })
-  live outcomes = @possible.map(it => it.outcome())
+  live outcomes = @possible.map(it => outcome_in(it))
   live longest = @outcomes.map(it => max(it.unmet(), it.left_over())).max() else 0
   live columns = [
     heading_column("variant", "Variant"),
@@ -62,9 +44,9 @@ pub view Variants() {
       view cell(row, field) {
         varied = row.variant.applied_to(plan.current)
         match field {
-          "suggested" => "{Projection(varied).suggested_order.with_commas()}"
-          "outcome" => <OutcomeCell outcome={row.variant.outcome()}/>
-          "balance" => <Balance outcome={row.variant.outcome()} longest={max(@longest, 1)}/>
+          "suggested" => "{Forecast(varied).suggested_order.with_commas()}"
+          "outcome" => <OutcomeCell outcome={outcome_in(row.variant)}/>
+          "balance" => <Balance outcome={outcome_in(row.variant)} longest={max(@longest, 1)}/>
           else => {
             "{row.variant.label} "
             <span class="muted">"({wording.setting(row.variant.lever, varied)})"</span>

@@ -1,12 +1,13 @@
 // What follows from a scenario: its demand, the orders to choose from, and how the chosen one
 // fares.
+import ./forecast { Forecast }
 import ./outcome { Outcome }
 import ./percent { Count }
 import ./scenario { Scenario }
 import ./sizing { is_smallest_order, smallest_order }
 import ./stock { is_in_range, is_ledger_of, largest_order }
 import ./trend { extend_sales }
-import ./years { order_year, past_year_count, promised_year_count, promised_years }
+import ./years { order_year, past_year_count, promised_years }
 
 // `demand` and `trend` have a figure for each promised year.
 pub type Projection {
@@ -42,25 +43,23 @@ pub fn Projection.new(scenario: Scenario) -> Projection {
   claim if scenario.order is :own(boards) { chosen.order == boards }
   claim (chosen.unmet() == 0) == (chosen.order >= result.suggested_order)
 
-  demand = List.filled_by(promised_year_count, i => {
-    proof sum_bounds(scenario.fleet.batches, it => it.installed, 0, 5_000_000)
-    scenario.fleet.demand(order_year + i)
-  })
-
+  forecast = Forecast(scenario)
   trend = extend_sales(scenario.sales)
-  suggested_order = smallest_order(scenario.on_hand, demand, scenario.refurbishment)
   trend_order = smallest_order(scenario.on_hand, trend, scenario.refurbishment)
   order: Count = match scenario.order {
-    :suggested => suggested_order
+    :suggested => forecast.suggested_order
     :trend => trend_order
     :own(boards) => boards
   }
 
-  outcome = Outcome(order, scenario, demand)
-  proof sizing.only_that_much_lasts(
-    outcome.years, order, suggested_order, scenario.on_hand, demand, scenario.refurbishment,
-  )
-  Projection { scenario, demand, suggested_order, trend, trend_order, outcome }
+  Projection {
+    scenario,
+    demand: copy forecast.demand,
+    suggested_order: forecast.suggested_order,
+    trend,
+    trend_order,
+    outcome: forecast.outcome_of(order),
+  }
 }
 
 // How a different order would fare, if this projection came true.
