@@ -43,3 +43,10 @@ pub fn Forecast.outcome_of(self, order: Count) -> Outcome {
   )
   outcome
 }
+
+// In pence, at this scenario's costs.
+pub fn Forecast.cost_of(self, order: Count) -> Count {
+  require order <= largest_order
+
+  @outcome_of(order).cost(@scenario.costs)
+}

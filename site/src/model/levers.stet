@@ -49,6 +49,7 @@ pub fn Lever.moved(self, scenario: Scenario, position: Int) -> Scenario {
 
   claim result.fleet.batches == scenario.fleet.batches and result.sales == scenario.sales
   claim result.order == scenario.order and result.on_hand == scenario.on_hand
+  claim result.costs == scenario.costs and result.weights == scenario.weights
 
   var fleet = copy scenario.fleet, refurbishment = scenario.refurbishment
   match self {

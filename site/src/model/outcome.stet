@@ -1,7 +1,14 @@
+import ./costs { Costs }
 import ./percent { Count }
 import ./scenario { Scenario }
 import ./stock { OnHand, StockYear, is_in_range, is_ledger_of, largest_order, ledger, most_needed }
 import ./years { order_year, promised_year_count }
+
+// No stock can grow past the largest supply and ten years of the most arrivals.
+pub const most_in_stock = 2_000_000_000
+
+// No order can cost more than this, in pence.
+pub const most_cost = 30_000_000_000_000_000
 
 // How one order fares over the promised years.
 pub type Outcome {
@@ -14,6 +21,7 @@ pub type Outcome {
     @years[i].opening == if i == 0 { @order + @on_hand } else { @years[i - 1].closing }
   }
   claim every year in @years { year.needed <= most_needed and year.arrivals <= most_needed }
+  claim every year in @years { year.closing <= most_in_stock }
 
 // The stock on hand and the refurbishment are those of the scenario that the order is tried on.
 pub fn Outcome.new(order: Count, scenario: Scenario, demand: [Count]) -> Outcome {
@@ -62,4 +70,22 @@ pub fn Outcome.first_short_year(self) -> Int? {
   }
 
   @years.find_where(year => year.unmet > 0).map(i => order_year + i)
+}
+
+// In pence, over the ten years.
+pub fn Outcome.cost(self, costs: Costs) -> Count {
+  claim never panics
+  claim result
+    == @order * costs.ordered.units + @years.sum(year => {
+      year.arrivals * costs.refurbished.units
+        + year.closing * costs.kept.units
+        + year.unmet * costs.unmet.units
+    })
+
+  claim result <= most_cost
+
+  @order * costs.ordered.units
+    + @refurbished() * costs.refurbished.units
+    + @years.sum(year => year.closing) * costs.kept.units
+    + @unmet() * costs.unmet.units
 }

@@ -1,4 +1,5 @@
 import json
+import ./costs
 import ./projection { Projection }
 import ./scenario { principal }
 
@@ -30,4 +31,11 @@ test "a saved plan with a character changed is either refused, or has an order t
   plan = json.try_decode<Plan>(bytes.utf8_lossy()) else return
   projection = Projection(plan.current)
   expect projection.outcome_of(projection.suggested_order).unmet() == 0
+}
+
+test "a plan from before there were costs opens with the starting stock, costs and weights" {
+  scenario = json.decode<Plan>(sample).current
+  expect scenario.on_hand == 0
+  expect scenario.costs == costs.Costs { ordered: 40, refurbished: 15, kept: 2, unmet: 250 }
+  expect scenario.weights.current == 4 and scenario.weights.variants == [2, 2, 2, 2, 2, 2, 2, 2]
 }

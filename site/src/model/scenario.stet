@@ -1,8 +1,10 @@
 // Everything that the planner can change.
 import json { Json }
+import ./costs { Costs }
 import ./curves { Failures }
 import ./fleet { Batch, Fleet, YearlyFigure }
 import ./stock { OnHand, Refurbishment }
+import ./weights { Weights }
 import ./years { PastYear, first_year, past_year_count }
 
 // The limit is above what the largest fleet would need if every board failed every year.
@@ -19,6 +21,8 @@ pub data Scenario {
   refurbishment: Refurbishment,
   order: OrderChoice,
   on_hand: OnHand = 0,
+  costs: Costs = Costs {},
+  weights: Weights = Weights {},
 }
   where sales.size == past_year_count
     and fleet.batches.size == past_year_count
@@ -50,7 +54,7 @@ pub fn Scenario.correct(edit self, correction: Correction) {
   claim @figure(correction.year, correction.measure) == correction.count
   claim @fleet.failures == old @fleet.failures and @fleet.median_life == old @fleet.median_life
   claim @refurbishment == old @refurbishment and @order == old @order
-  claim @on_hand == old @on_hand
+  claim @on_hand == old @on_hand and @costs == old @costs and @weights == old @weights
 
   row = correction.year - first_year
   match correction.measure {

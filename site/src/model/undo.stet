@@ -1,9 +1,11 @@
 // Taking back one step, when the planner may have changed other things since.
+import ./costs { Cost, Costs }
 import ./curves { Failures }
 import ./fleet { Fleet }
 import ./levers { Lever }
 import ./scenario { Scenario }
 import ./stock { Refurbishment }
+import ./weights { Future, Weights, variant_count }
 import ./years { PastYear, first_year, past_year_count }
 
 // What becomes of `now`, if the step that led from `before` to `after` is taken back.
@@ -40,6 +42,16 @@ pub fn undone(before: Scenario, after: Scenario, now: Scenario) -> Scenario {
     },
     order: versions.pick(it => it.order),
     on_hand: versions.pick(it => it.on_hand),
+    costs: Costs {
+      ordered: versions.pick(it => it.costs.ordered),
+      refurbished: versions.pick(it => it.costs.refurbished),
+      kept: versions.pick(it => it.costs.kept),
+      unmet: versions.pick(it => it.costs.unmet),
+    },
+    weights: Weights {
+      current: versions.pick(it => it.weights.current),
+      variants: List.filled_by(variant_count, i => versions.pick(it => it.weights.variants[i])),
+    },
   }
 }
 
@@ -50,7 +62,14 @@ fn Versions.pick<T: Equal + Copy + Owned>(self, figure: fn(Scenario) -> T) -> T 
 }
 
 // Each thing in a scenario that can be changed by itself.
-type Figure = assumption(Lever) | installed(PastYear) | sold(PastYear) | order | on_hand
+type Figure =
+  | assumption(Lever)
+  | installed(PastYear)
+  | sold(PastYear)
+  | order
+  | on_hand
+  | cost(Cost)
+  | weight(Future)
 
 spec fn Figure.agrees(self, a: Scenario, b: Scenario) -> Bool {
   match self {
@@ -59,5 +78,7 @@ spec fn Figure.agrees(self, a: Scenario, b: Scenario) -> Bool {
     :sold(year) => a.sales[year - first_year] == b.sales[year - first_year]
     :order => a.order == b.order
     :on_hand => a.on_hand == b.on_hand
+    :cost(cost) => a.costs.price(cost) == b.costs.price(cost)
+    :weight(future) => a.weights.of_future(future) == b.weights.of_future(future)
   }
 }

@@ -2,6 +2,7 @@
 import ./levers { Lever }
 import ./scenario { Scenario }
 
+// Their weights are saved in this order.
 pub table Variant    | label: Str                         | lever: Lever  | shift: Int {
   earlier_wear       | "Wear sets in sooner"              | :wear_age     | -2
   later_wear         | "Wear sets in later"               | :wear_age     | 2
@@ -23,6 +24,7 @@ pub fn Variant.applied_to(self, scenario: Scenario) -> Scenario {
   }
 
   claim result.fleet.batches == scenario.fleet.batches and result.on_hand == scenario.on_hand
+  claim result.costs == scenario.costs
 
   position = @lever.position(scenario) + @shift
   @lever.moved(scenario, position.clamp(@lever.least, @lever.most))
