@@ -1,0 +1,15 @@
+// A figure that's kept exact until it's shown.
+import ./percent { Count }
+
+pub data Fraction { total: Count, divisor: Int } where divisor >= 1
+
+// A half goes up.
+pub fn Fraction.rounded(self) -> Count {
+  claim never panics
+  claim -@divisor < 2 * (result * @divisor - @total) <= @divisor
+
+  (whole, rest) = (@total / @divisor, @total % @divisor)
+  if rest >= @divisor - rest { whole + 1 } else { whole }
+}
+
+expect [14, 15, 16, 25].map(total => Fraction { total, divisor: 10 }.rounded()) == [1, 2, 2, 3]
