@@ -46,7 +46,7 @@ pub fn choose_order(order: OrderChoice) {
   }
 }
 
-// This stays on offer while she tries both of the other orders, but not once she has a new figure.
+// This stays on offer while she tries the other orders, but not once she has a new figure.
 action offer_own_order(count: OwnOrder) {
   restart if running
 

@@ -207,6 +207,7 @@ test "every step that throws the planner's figures away can be undone exactly" {
     "paste",
     "The suggested order",
     "Past sales, extended",
+    "Best value",
     "Reset",
     "Unpin",
     "Pin this scenario",

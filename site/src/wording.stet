@@ -1,5 +1,6 @@
 // The sentences that change with the figures.
 import ./model/fleet { Batch }
+import ./model/fraction { Fraction }
 import ./model/levers { Lever }
 import ./model/outcome { Outcome }
 import ./model/projection { Projection }
@@ -9,6 +10,9 @@ import ./model/years { first_year, order_year }
 
 pub fn boards(count: Int) -> Text { counted(count, "board") }
 pub fn repairs(count: Int) -> Text { counted(count, "repair") }
+
+pub fn whole_pounds(amount: Fraction) -> Text { "£{amount.rounded().with_commas()}" }
+pub fn whole_percent(share: Fraction) -> Text { "{share.rounded()}%" }
 
 fn counted(count: Int, noun: Str) -> Text {
   "{count.with_commas()} {noun}{if count == 1 { "" } else { "s" }}"

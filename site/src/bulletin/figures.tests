@@ -25,7 +25,7 @@ fn in_cell(outcome: Outcome) -> List<Int> {
   [outcome.unmet(), year, outcome.left_over()]
 }
 
-test "the main points and the order panel tell the three orders apart" {
+test "the main points and the order panel tell the four orders apart" {
   set_time_limit(3m)
   (tab, current, pinned) = open_sample(each(0..3))
   (suggested, from_sales, chosen) = (current.suggested_order, current.trend_order, current.outcome)
@@ -38,9 +38,9 @@ test "the main points and the order panel tell the three orders apart" {
     current.outcome_of(suggested).refurbished(),
     from_sales,
   ]
-  expect points[5..] == in_sentence(current.outcome_of(from_sales))
+  expect points[5..] == in_sentence(current.outcome_of(from_sales)) + [current.best_value]
 
-  expect numbers(tab, "#order b") == [suggested, from_sales]
+  expect numbers(tab, "#order b") == [suggested, from_sales, current.best_value]
   expect tab.value("Boards to order") == chosen.order.with_commas()
   expect numbers(tab, "#order dd")
     == [chosen.unmet(), pinned.outcome.unmet(), chosen.left_over(), pinned.outcome.left_over()]

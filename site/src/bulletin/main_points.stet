@@ -1,11 +1,12 @@
 import ../model/years { last_year }
 import ../plan
-import ../wording { boards, fate, repairs }
+import ../wording { boards, fate, repairs, whole_percent }
 
 pub view MainPoints() {
   live projected = plan.projected
   live on_suggested = @projected.outcome_of(@projected.suggested_order)
   live on_trend = @projected.outcome_of(@projected.trend_order)
+  live on_best = @projected.futures.prospects_of(@projected.best_value)
 
   <dl id="main-points" aria-label="Main points">
     <div class="lead">
@@ -28,6 +29,13 @@ pub view MainPoints() {
       <dt>"Extending past sales would order"</dt>
       <dd>{boards(@projected.trend_order)}</dd>
       <dd>"That {fate(@on_trend)}."</dd>
+    </div>
+    <div>
+      <dt>"Best value order"</dt>
+      <dd id="best-value">{boards(@projected.best_value)}</dd>
+      <dd>
+        "The lowest expected cost of those tried. Its chance of lasting is {whole_percent(@on_best.chance_of_lasting)}."
+      </dd>
     </div>
   </dl>
 }

@@ -2,7 +2,7 @@ import test_tabs { css, open_tab }
 
 with test_tabs
 
-test "the main points set the suggested order against one from past sales" {
+test "the main points set the suggested order against one from past sales, and the best value" {
   expect open_tab("/").texts(css("#main-points dd")) == [
     "47,607 boards",
     "The smallest order that meets every repair to the end of 2036.",
@@ -10,5 +10,7 @@ test "the main points set the suggested order against one from past sales" {
     "Refurbishment adds 15,645 boards to stock, if every repair is made.",
     "24,186 boards",
     "That runs short in 2032, and leaves 29,686 repairs unmet.",
+    "57,289 boards",
+    "The lowest expected cost of those tried. Its chance of lasting is 80%.",
   ]
 }

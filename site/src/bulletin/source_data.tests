@@ -44,7 +44,7 @@ test "edited sales change the trend's order alone" {
   retype(tab, "2,127", "9000")
   points = tab.texts(css("#main-points dd"))
   expect points[0] == "47,607 boards"
-  expect points[4..] == ["113,312 boards", "That lasts, and leaves 65,705 boards over."]
+  expect points[4..6] == ["113,312 boards", "That lasts, and leaves 65,705 boards over."]
 }
 
 test "a figure that's out of range is refused" {
@@ -72,7 +72,7 @@ test "the largest figures can be pasted, with commas, under harsh assumptions" {
   tab.type("Failed boards sent back", "0")
   tab.click(cell("2,400"))
   tab.paste(css("#source [role='grid']"), "5,000,000\t5,000,000\n".repeat(15))
-  expect tab.texts(css("#order b")) == ["152,785,346", "50,000,000"]
+  expect tab.texts(css("#order b")) == ["152,785,346", "50,000,000", "152,785,346"]
   expect tab.texts(css("#figure-1 .tick")).last() == "80.0m"
 }
 
@@ -134,7 +134,7 @@ test "the opening data changes nothing, when it's pasted with its years, newest 
   expect opening.size == 15 and opening[14] == "2026\t2,800\t2,127"
   paste_onto(tab, "2012", opening.reversed().join("\n"))
   expect entered(tab) == opening
-  expect tab.texts(css("#order b")) == ["47,607", "24,186"] and not tab.is_visible("Undo")
+  expect tab.texts(css("#order b")) == ["47,607", "24,186", "57,289"] and not tab.is_visible("Undo")
 }
 
 test "whichever years are pasted, onto whichever year, each gets just its own figures" {

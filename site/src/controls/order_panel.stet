@@ -16,8 +16,12 @@ pub view OrderPanel() {
   live order = OwnOrder(@projected.outcome.order)
 
   // The slider's end ignores the planner's own figure, or it would move as she dragged toward it.
-  live slider_end =
-    Axis.covering([100, @projected.suggested_order * 3 / 2, @projected.trend_order]).high
+  live slider_end = Axis.covering([
+    100,
+    @projected.suggested_order * 3 / 2,
+    @projected.trend_order,
+    @projected.best_value,
+  ]).high
 
   fn choose_own(figure: OwnOrder) {
     @has_typed = false
@@ -37,13 +41,15 @@ pub view OrderPanel() {
   <section id="order">
     <div>
       <h3>"Your order"</h3>
-      <p class="note">"The first two follow the assumptions. Your own figure stays fixed."</p>
+      <p class="note">"The first three follow the assumptions. Your own figure stays fixed."</p>
     </div>
     <div class="choices" role="radiogroup" aria-label="Your order">
       <Choice choice={:suggested} label="The suggested order"/>
       <b>{@projected.suggested_order.with_commas()}</b>
       <Choice choice={:trend} label="Past sales, extended"/>
       <b>{@projected.trend_order.with_commas()}</b>
+      <Choice choice={:best_value} label="Best value"/>
+      <b>{@projected.best_value.with_commas()}</b>
       <Choice choice={:own(@order)} label="My own figure"/>
       // An `on.input` on the field itself would put its text back after each key.
       <div on.input={@has_typed = true}>

@@ -11,7 +11,7 @@ fn enter_order(tab: BrowserTab, text: Str) { enter(tab, "Boards to order", text)
 
 test "ordering on past sales shows the shortage apart from the stock" {
   tab = open_tab("/")
-  expect tab.texts(css("#order b")) == ["47,607", "24,186"]
+  expect tab.texts(css("#order b")) == ["47,607", "24,186", "57,289"]
   tab.click("Past sales, extended")
   expect verdict(tab) == ["29,686", "0"]
   expect tab.is_visible("Figure 3: Stock runs short in 2032")
@@ -164,12 +164,12 @@ test "stock on hand comes off the suggested order and the one from past sales" {
   tab = open_tab("/")
   enter(tab, "Stock on hand", "5000")
   expect tab.value("Stock on hand") == "5,000" and tab.is_checked("The suggested order")
-  expect tab.texts(css("#order b")) == ["42,607", "19,186"] and verdict(tab) == ["0", "0"]
+  expect tab.texts(css("#order b")) == ["42,607", "19,186", "52,289"] and verdict(tab) == ["0", "0"]
   expect tab.is_visible(
     "The smallest order that meets every repair to the end of 2036, with 5,000 on hand."
   )
   enter(tab, "Stock on hand", "70,000")
-  expect tab.texts(css("#order b")) == ["0", "0"] and verdict(tab) == ["0", "22,393"]
+  expect tab.texts(css("#order b")) == ["0", "0", "0"] and verdict(tab) == ["0", "22,393"]
 }
 
 test "a stock on hand that isn't allowed changes nothing, and the page says what is" {
@@ -182,4 +182,17 @@ test "a stock on hand that isn't allowed changes nothing, and the page says what
     "Stock on hand must be a whole number from 0 to 5,000,000, and not “{text}”.",
   )
   expect tab.value("Stock on hand") == "0" and tab.is_disabled("Reset")
+}
+
+test "the best value follows the assumptions, and outlasts a reload" {
+  tab = open_tab("/")
+  tab.click("Best value")
+  expect tab.value("Boards to order") == "57,289" and verdict(tab) == ["0", "9,682"]
+  tab.type("Wear sets in after", "8")
+  expect tab.value("Boards to order") == "69,104"
+  tab.type("Wear sets in after", "16")
+  expect tab.texts(css("#order b"))[0] == "9,465" and tab.value("Boards to order") == "11,662"
+  tab.reload()
+  tab.type("Wear sets in after", "9")
+  expect tab.is_checked("Best value") and tab.value("Boards to order") == "57,289"
 }

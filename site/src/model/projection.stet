@@ -1,6 +1,6 @@
 // What follows from a scenario: its demand, the orders to choose from, and how the chosen one
 // fares.
-import ./forecast { Forecast }
+import ./futures { Futures, Prospects }
 import ./outcome { Outcome }
 import ./percent { Count }
 import ./scenario { Scenario }
@@ -16,15 +16,20 @@ pub type Projection {
   pub readonly suggested_order: Count,
   pub readonly trend: List<Count>,
   pub readonly trend_order: Count,
+  pub readonly futures: Futures,
+  pub readonly best_value: Count,
   pub readonly outcome: Outcome,
 }
+  claim identical(@futures.all[0].forecast.scenario, @scenario)
+  claim @futures.all[0].forecast.demand == @demand
+  claim @futures.all[0].forecast.suggested_order == @suggested_order
   claim @demand.size == 10 and @trend.size == 10
   claim every year in 2027..=2036 { @demand[year - 2027] == @scenario.fleet.demand(year) }
   claim is_smallest_order(@suggested_order, @scenario.on_hand, @demand, @scenario.refurbishment)
   claim is_smallest_order(@trend_order, @scenario.on_hand, @trend, @scenario.refurbishment)
   claim is_in_range(@demand) and is_in_range(@trend)
   // Every order fits the field for the planner's own figure.
-  claim max(@suggested_order, @trend_order) <= largest_order and @outcome.order <= largest_order
+  claim max(@suggested_order, @trend_order) <= largest_order and @best_value <= largest_order
 
 pub fn Projection.new(scenario: Scenario) -> Projection {
   spec chosen = result.outcome
@@ -32,6 +37,8 @@ pub fn Projection.new(scenario: Scenario) -> Projection {
   claim identical(result.scenario, scenario)
   claim every i in 0..10 { result.demand[i] == scenario.fleet.demand(2027 + i) }
   claim result.trend == extend_sales(scenario.sales)
+  claim identical(result.futures, Futures(scenario))
+  claim result.best_value == result.futures.best_value()
   claim is_ledger_of(
     chosen.years,
     chosen.order + scenario.on_hand,
@@ -40,15 +47,19 @@ pub fn Projection.new(scenario: Scenario) -> Projection {
   )
   claim if scenario.order is :suggested { chosen.order == result.suggested_order }
   claim if scenario.order is :trend { chosen.order == result.trend_order }
+  claim if scenario.order is :best_value { chosen.order == result.best_value }
   claim if scenario.order is :own(boards) { chosen.order == boards }
   claim (chosen.unmet() == 0) == (chosen.order >= result.suggested_order)
 
-  forecast = Forecast(scenario)
+  futures = Futures(scenario)
+  forecast = futures.all[0].forecast
+  best_value = futures.best_value()
   trend = extend_sales(scenario.sales)
   trend_order = smallest_order(scenario.on_hand, trend, scenario.refurbishment)
   order: Count = match scenario.order {
     :suggested => forecast.suggested_order
     :trend => trend_order
+    :best_value => best_value
     :own(boards) => boards
   }
 
@@ -59,6 +70,8 @@ pub fn Projection.new(scenario: Scenario) -> Projection {
     trend,
     trend_order,
     outcome: forecast.outcome_of(order),
+    futures,
+    best_value,
   }
 }
 
@@ -70,11 +83,21 @@ pub fn Projection.outcome_of(self, order: Count) -> Outcome {
   claim is_ledger_of(result.years, order + @scenario.on_hand, @demand, @scenario.refurbishment)
   claim (result.unmet() == 0) == (order >= @suggested_order)
 
-  outcome = Outcome(order, @scenario, @demand)
-  proof sizing.only_that_much_lasts(
-    outcome.years, order, @suggested_order, @scenario.on_hand, @demand, @scenario.refurbishment,
-  )
-  outcome
+  @futures.all[0].forecast.outcome_of(order)
+}
+
+// What's expected of the chosen order.
+pub fn Projection.prospects(self) -> Prospects { @futures.prospects_of(@outcome.order) }
+
+// Costs and weights never change demand, the suggested order, or how a given order's stock runs
+// down.
+pub proof fn costs_and_weights_change_no_boards(one: Projection, other: Projection, order: Count) {
+  require order <= largest_order
+  require other.scenario.fleet == one.scenario.fleet
+    and other.scenario.on_hand == one.scenario.on_hand
+  require other.scenario.refurbishment == one.scenario.refurbishment
+  claim other.demand == one.demand and other.suggested_order == one.suggested_order
+  claim other.outcome_of(order).years == one.outcome_of(order).years
 }
 
 // If demand did follow past sales, the order from them would be the smallest that lasts.

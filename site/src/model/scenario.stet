@@ -11,8 +11,8 @@ import ./years { PastYear, first_year, past_year_count }
 pub type OwnOrder = Int
   where 0 <= it <= 999_999_999, "Enter a whole number of boards, from 0 to 999,999,999."
 
-// The first two follow the assumptions, while the planner's own figure stays as she set it.
-pub type OrderChoice = suggested | trend | own(OwnOrder)
+// The first three follow the assumptions, while the planner's own figure stays as she set it.
+pub type OrderChoice = suggested | trend | best_value | own(OwnOrder)
 
 // There's a batch and a figure for boards sold for each past year, in order.
 pub data Scenario {
