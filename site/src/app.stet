@@ -1,5 +1,6 @@
 import widgets/toasts
 import ./bulletin/comparison { Comparison }
+import ./bulletin/costing { Costing }
 import ./bulletin/ledger_table { LedgerTable }
 import ./bulletin/main_points { MainPoints }
 import ./bulletin/masthead { Masthead }
@@ -51,6 +52,7 @@ view Page() {
       </div>
       <Comparison/>
       <Variants/>
+      <Costing/>
       <LedgerTable/>
       <SourceData/>
       <Method/>

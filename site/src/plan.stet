@@ -2,6 +2,7 @@
 // the browser, and any step that throws her work away offers to bring it back.
 import storage
 import widgets/toasts
+import ./model/costs { Cost, Price }
 import ./model/levers { Lever }
 import ./model/pinning { Plan }
 import ./model/projection { Projection }
@@ -35,6 +36,8 @@ pub fn move_lever(lever: Lever, position: Int) {
 }
 
 pub fn set_on_hand(count: OnHand) { change_current(it => it.on_hand = count) }
+
+pub fn set_price(cost: Cost, price: Price) { change_current(it => it.costs.set(cost, price)) }
 
 pub fn choose_order(order: OrderChoice) {
   before = newest().order
@@ -103,7 +106,7 @@ pub action reset() {
 
   before = newest()
   change_current(it => it = principal)
-  if await offer_undo("The assumptions, order and source data were reset.") {
+  if await offer_undo("The assumptions, order, stock on hand, costs, weights and source data were reset.") {
     change_current(it => it = undone(before, principal, it))
 
     // If a later paste is undone too, it has to uncover her figures and not the invented ones.

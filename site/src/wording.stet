@@ -1,4 +1,5 @@
 // The sentences that change with the figures.
+import ./model/costs { Price }
 import ./model/fleet { Batch }
 import ./model/fraction { Fraction }
 import ./model/levers { Lever }
@@ -13,6 +14,12 @@ pub fn repairs(count: Int) -> Text { counted(count, "repair") }
 
 pub fn whole_pounds(amount: Fraction) -> Text { "£{amount.rounded().with_commas()}" }
 pub fn whole_percent(share: Fraction) -> Text { "{share.rounded()}%" }
+
+// Pence are only given if there are some.
+pub fn price(amount: Price) -> Text {
+  (pounds, pence) = (amount.units / 100, amount.units % 100)
+  "£{pounds.with_commas()}{if pence == 0 { "" } else { ".{pence.zero_pad(2)}" }}"
+}
 
 fn counted(count: Int, noun: Str) -> Text {
   "{count.with_commas()} {noun}{if count == 1 { "" } else { "s" }}"
@@ -60,6 +67,7 @@ pub fn fate(outcome: Outcome) -> Text {
 pub fn pasted(count: Int) -> Text { "The paste replaced {counted(count, "figure")}." }
 
 pub const figure_rule = "must be a whole number from 0 to 5,000,000"
+pub const price_rule = "must be from £0 to £10,000, to the penny"
 pub const order_rule = "must be a whole number from 0 to 999,999,999"
 
 pub fn refused_entry(label: Str, entry: Str, rule: Str) -> Text {
@@ -88,3 +96,4 @@ fn quoted(text: Str) -> Text {
 }
 
 expect boards(1) == "1 board" and repairs(1200) == "1,200 repairs"
+expect price(10_000) == "£10,000" and price(42.5) == "£42.50" and price(0.05) == "£0.05"
