@@ -7,6 +7,7 @@ import ./bulletin/masthead { Masthead }
 import ./bulletin/method { Method }
 import ./bulletin/source_data { SourceData }
 import ./bulletin/variants { Variants }
+import ./bulletin/weighting { Weighting }
 import ./charts/batch_picker { BatchPicker }
 import ./charts/demand_chart { DemandChart }
 import ./charts/fleet_chart { FleetChart }
@@ -53,6 +54,7 @@ view Page() {
       <Comparison/>
       <Variants/>
       <Costing/>
+      <Weighting/>
       <LedgerTable/>
       <SourceData/>
       <Method/>

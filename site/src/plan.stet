@@ -10,6 +10,7 @@ import ./model/scenario { Correction, OrderChoice, OwnOrder, Scenario, principal
 import ./model/sheet { corrections_by_year }
 import ./model/stock { OnHand }
 import ./model/undo { undone }
+import ./model/weights { Future, Weight }
 import ./wording { boards }
 
 var withdrawals = 0
@@ -38,6 +39,8 @@ pub fn move_lever(lever: Lever, position: Int) {
 pub fn set_on_hand(count: OnHand) { change_current(it => it.on_hand = count) }
 
 pub fn set_price(cost: Cost, price: Price) { change_current(it => it.costs.set(cost, price)) }
+
+pub fn set_weight(future: Future, weight: Weight) { change_current(it => it.weights.set(future, weight)) }
 
 pub fn choose_order(order: OrderChoice) {
   before = newest().order

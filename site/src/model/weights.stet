@@ -14,6 +14,13 @@ pub type Weight = Int where 0 <= it <= 10
 pub data Weights { current: Weight = 4, variants: List<Weight> = [2, 2, 2, 2, 2, 2, 2, 2] }
   where current >= 1 and variants.size == variant_count
 
+pub fn Future.label(self) -> Str {
+  match self {
+    :current => "Current assumptions"
+    :variant(variant) => variant.label
+  }
+}
+
 pub fn Future.least_weight(self) -> Weight {
   if self is :current { 1 } else { 0 }
 }

@@ -1,0 +1,81 @@
+import fields
+import extra/data_table
+import ../controls/entry { Field }
+import ../model/fraction { Fraction }
+import ../model/sheet { read_number }
+import ../model/weights { Future, Weight, all_futures }
+import ../model/years { order_year }
+import ../plan
+import ../wording
+import ./tables { figure_column, heading_column }
+
+const latest_year = order_year - 1
+
+// `at` is the future's place in `all_futures`.
+pub data FutureRow { at: Int, needed: Text, sold: Text, cost: Text }
+pub FutureRow is fields.Fields
+
+pub view Weighting() {
+  live order = plan.projected.outcome.order
+  live columns = [
+    heading_column("at", "Future"),
+    figure_column("weight", "Weight", has_data: false),
+    figure_column("needed", "Needed in {latest_year}"),
+    figure_column("sold", "Sold in {latest_year}"),
+    figure_column("cost", "Cost of your order"),
+  ]
+  live table = data_table.table(future_rows(), row => "{row.at}", @columns)
+
+  <section id="futures">
+    <h2>"How much each future counts"</h2>
+    <p>
+      "Give each future a weight of up to 10, or give a variant 0 to leave it out. One that would "
+      "have needed far more or fewer boards than were sold in {latest_year} may deserve less. The "
+      "costs are for your order of {wording.boards(@order)}."
+    </p>
+    <data_table.Table table={@table} label="The futures and their weights" class="in-pane">
+      view cell(row, field) {
+        future = all_futures[row.at]
+        match field {
+          "at" => "{future.label()}"
+          "weight" => <WeightField future={future}/>
+          else => "{@table.cell_text(row, field)}"
+        }
+      }
+    </data_table.Table>
+  </section>
+}
+
+fn future_rows() -> List<FutureRow> {
+  var rows = List<FutureRow>()
+  for at, future in all_futures {
+    if not future.is_shown(plan.current) { continue }
+    forecast = plan.projected.futures.all[at].forecast
+    pence = forecast.cost_of(plan.projected.outcome.order)
+    rows.push(FutureRow {
+      at,
+      needed: forecast.scenario.fleet.demand(latest_year).with_commas(),
+      sold: plan.current.figure(latest_year, :sold).with_commas(),
+      cost: wording.whole_pounds(Fraction { total: pence, divisor: 100 }),
+    })
+  }
+
+  rows
+}
+
+fn read_weight(future: Future, text: Str) -> Weight? {
+  weight = try Weight.of(try read_number(text))
+  if weight < future.least_weight() { return none }
+  weight
+}
+
+view WeightField(future: Future) {
+  <Field
+    label={wording.weight_label(future)}
+    inputmode="numeric"
+    shown="{plan.current.weights.of_future(future)}"
+    rule={wording.weight_rule(future)}
+    read_entry={read_weight(future, _)}
+    on.enter={plan.set_weight(future, value)}
+  />
+}
