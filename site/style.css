@@ -14,6 +14,7 @@
   --chosen: light-dark(#e07b00, #ffa940);
   --refurbished: light-dark(#3a9c7c, #5cc9a5);
   --unmet: light-dark(#c0262d, #ff7a7a);
+  --best-value: light-dark(#5c7a00, #c3e35a);
   --pinned: light-dark(#a1279b, #ee93ea);
 
   --page-margin: max(1rem, (100% - 86rem) / 2, 2.2vw);

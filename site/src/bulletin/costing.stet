@@ -1,5 +1,6 @@
 import fields
 import extra/data_table
+import ../charts/cost_chart { CostChart }
 import ../controls/entry { Field }
 import ../model/costs { Cost, read_price }
 import ../model/percent { Count }
@@ -17,6 +18,7 @@ pub view Costing() {
     <div class="prices">
       for cost in Cost.all { <PriceField cost={cost}/> }
     </div>
+    <CostChart/>
     <Orders/>
     <p class="note">
       "The best value is the lowest expected cost that was found, and the smaller order on a tie. "

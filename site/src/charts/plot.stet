@@ -1,8 +1,8 @@
-// The parts that the three charts share.
+// The parts that the charts share.
 import ../model/years { order_year }
 import ../plan
 import ../spotlight
-import ./scale { Scale }
+import ./scale { Axis, Scale }
 
 // The stock chart shows the order and any stock on hand in the column before the first promised year.
 pub const order_column = order_year - 1
@@ -57,7 +57,7 @@ pub view Plot(scale: Scale, label: Str, children: view()) {
       } else {
         <PastAndPromisedYears scale={scale}/>
       }
-      <Gridlines scale={scale}/>
+      <Gridlines axis={scale.axis}/>
       if spotlight.year >= @earliest {
         <rect
           class="cursor"
@@ -90,20 +90,27 @@ view OrderAndPromisedYears(scale: Scale) {
   </g>
 }
 
-view ColumnLabel(x: F64, label: Str) {
+pub view ColumnLabel(x: F64, label: Str) {
   <text class="year" x="{x}%" y="100%" dy="1.4em">{label}</text>
 }
 
-view Gridlines(scale: Scale) {
-  for tick in scale.axis.ticks() {
-    y = scale.y(tick)
+pub view Gridlines(axis: Axis, currency: Str = "") {
+  for tick in axis.ticks() {
+    y = 100.0 - axis.position(F64(tick))
     <line class="gridline" class.zero={tick == 0} x2="100%" y1="{y}%" y2="{y}%"/>
-    <text class="tick" x="-6" y="{y}%" dy="0.35em">{tick_label(tick)}</text>
+    <text class="tick" x="-6" y="{y}%" dy="0.35em">"{currency}{tick_label(tick)}"</text>
   }
 }
 
-// Millions are shortened so that they fit in the margin.
-fn tick_label(tick: Int) -> Text {
+// Millions and above are shortened so that they fit in the margin.
+pub fn tick_label(tick: Int) -> Text {
   if tick.abs() < 1_000_000 { return tick.with_commas() }
-  "{(F64(tick) / 1_000_000.0).to_fixed(1)}m"
+  (unit, suffix) = large_unit(tick.abs())
+  "{(F64(tick) / unit).to_fixed(1)}{suffix}"
+}
+
+table large_unit(size: Int) -> (F64, Str) {
+  0..1_000_000_000 => (1e6, "m")
+  1_000_000_000..1_000_000_000_000 => (1e9, "bn")
+  else => (1e12, "tn")
 }

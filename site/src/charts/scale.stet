@@ -29,6 +29,9 @@ pub fn Axis.ticks(self) -> List<Int> {
   List.filled_by((@high - @low) / @step + 1, i => @low + i * @step)
 }
 
+// How far along the axis a value is from its low end, as a percentage.
+pub fn Axis.position(self, value: F64) -> F64 { 100.0 * (value - F64(@low)) / F64(@high - @low) }
+
 // Each year has a column of the same width.
 pub data Scale { first_year: Int, last_year: Int, axis: Axis } where first_year <= last_year
 

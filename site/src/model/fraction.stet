@@ -12,4 +12,7 @@ pub fn Fraction.rounded(self) -> Count {
   if rest >= @divisor - rest { whole + 1 } else { whole }
 }
 
+// This is only near enough for drawing.
+pub fn Fraction.approximate(self) -> F64 { F64(@total) / F64(@divisor) }
+
 expect [14, 15, 16, 25].map(total => Fraction { total, divisor: 10 }.rounded()) == [1, 2, 2, 3]
