@@ -16,9 +16,11 @@ pub fn repairs(count: Int) -> Text { counted(count, "repair") }
 pub fn whole_pounds(amount: Fraction) -> Text { "£{amount.rounded().with_commas()}" }
 pub fn whole_percent(share: Fraction) -> Text { "{share.rounded()}%" }
 
+pub fn price(amount: Price) -> Text { pounds_and_pence(amount.units) }
+
 // Pence are only given if there are some.
-pub fn price(amount: Price) -> Text {
-  (pounds, pence) = (amount.units / 100, amount.units % 100)
+pub fn pounds_and_pence(in_pence: Int) -> Text {
+  (pounds, pence) = (in_pence / 100, in_pence % 100)
   "£{pounds.with_commas()}{if pence == 0 { "" } else { ".{pence.zero_pad(2)}" }}"
 }
 

@@ -1,8 +1,11 @@
 import fields
 import extra/data_table { Query }
+import ../model/costs { Cost, Price }
+import ../model/fraction { Fraction }
 import ../model/levers { Lever }
 import ../model/projection { Projection }
 import ../model/scenario { Measure, Scenario }
+import ../model/weights { all_futures }
 import ../model/years { first_year, order_year }
 import ../plan
 import ../wording
@@ -26,7 +29,7 @@ pub view Comparison() {
     <h2>"Against the pinned scenario"</h2>
     if plan.pinned is some(pinned) {
       <p>
-        "The order is placed before anyone knows which assumptions are right, so each order is tried on both."
+        "The order is placed before anyone knows which assumptions are right, so each order is tried on both, with that scenario’s stock on hand."
       </p>
       <Bets pinned={pinned}/>
       <Differences pinned={pinned}/>
@@ -70,8 +73,8 @@ view Differences(pinned: Projection) {
   ]
   live rows = results(pinned, plan.projected) + changed_inputs(pinned.scenario, plan.current)
 
-  // There can be 45 rows, and no buttons lead to a second page.
-  live table = data_table.table(@rows, row => row.measure, @columns, Query { page_size: 50 })
+  // There can be 60 rows, and no buttons lead to a second page.
+  live table = data_table.table(@rows, row => row.measure, @columns, Query { page_size: 100 })
 
   <data_table.Table table={@table} label="The two scenarios" id="differences" cards={false}>
     view cell(row, field) {
@@ -87,6 +90,7 @@ fn results(pinned: Projection, current: Projection) -> List<Difference> {
     difference("Your order", pinned.outcome.order, current.outcome.order),
     difference("Repairs unmet", pinned.outcome.unmet(), current.outcome.unmet()),
     difference("Boards left over", pinned.outcome.left_over(), current.outcome.left_over()),
+    cost_difference(pinned.prospects().cost, current.prospects().cost),
   ]
 }
 
@@ -101,6 +105,18 @@ fn changed_inputs(pinned: Scenario, current: Scenario) -> List<Difference> {
 
   if pinned.on_hand != current.on_hand {
     rows.push(difference("Stock on hand", pinned.on_hand, current.on_hand))
+  }
+
+  for cost in Cost.all {
+    (was, now) = (pinned.costs.price(cost), current.costs.price(cost))
+    if was != now { rows.push(price_difference(cost.label, was, now)) }
+  }
+
+  for future in all_futures {
+    (was, now) = (pinned.weights.of_future(future), current.weights.of_future(future))
+    if was != now {
+      rows.push(difference(wording.weight_label(future), was, now))
+    }
   }
 
   if pinned.fleet.batches != current.fleet.batches {
@@ -134,11 +150,34 @@ fn changed_years(
 }
 
 fn difference(measure: Str, pinned: Int, current: Int) -> Difference {
-  sign = if current > pinned { "+" } else if current < pinned { "−" } else { "" }
   Difference {
     measure,
     pinned: pinned.with_commas(),
     current: current.with_commas(),
-    change: "{sign}{(current - pinned).abs().with_commas()}",
+    change: "{sign(current - pinned)}{(current - pinned).abs().with_commas()}",
   }
+}
+
+fn price_difference(measure: Str, pinned: Price, current: Price) -> Difference {
+  change = current.units - pinned.units
+  Difference {
+    measure,
+    pinned: wording.price(pinned),
+    current: wording.price(current),
+    change: "{sign(change)}{wording.pounds_and_pence(change.abs())}",
+  }
+}
+
+fn cost_difference(pinned: Fraction, current: Fraction) -> Difference {
+  change = current.rounded_change_from(pinned)
+  Difference {
+    measure: "Expected cost",
+    pinned: wording.whole_pounds(pinned),
+    current: wording.whole_pounds(current),
+    change: "{sign(change)}£{change.abs().with_commas()}",
+  }
+}
+
+fn sign(change: Int) -> Str {
+  if change > 0 { "+" } else if change < 0 { "−" } else { "" }
 }

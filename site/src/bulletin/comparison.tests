@@ -1,5 +1,8 @@
 import random
 import test_tabs { css, open_tab }
+import ../controls/typing { enter }
+import ../model/scenario { principal }
+import ../samples { open_plan, heaviest }
 import ./rows { rows_of }
 
 with test_tabs
@@ -22,6 +25,7 @@ test "shortages and leftovers are compared, and each order is tried on both scen
     "Your order | 50,000 | 60,000 | +10,000",
     "Repairs unmet | 0 | 3,252 | +3,252",
     "Boards left over | 2,393 | 0 | −2,393",
+    "Expected cost | £3,855,994 | £4,956,422 | +£1,100,428",
     "Failed boards sent back | 70% | 0% | ",
   ]
 }
@@ -43,7 +47,7 @@ test "boilers that are moved between years are listed under their unchanged tota
   tab.paste(css("#source [role='grid']"), "3600\n2400")
   rows = rows_of(tab, "#differences")
   expect rows[1] == "Suggested order | 47,607 | 47,574 | −33"
-  expect rows[5..] == [
+  expect rows[6..] == [
     "Boilers installed | 249,500 | 249,500 | 0",
     "Installed in 2012 | 2,400 | 3,600 | +1,200",
     "Installed in 2013 | 3,600 | 2,400 | −1,200",
@@ -74,7 +78,43 @@ test "whichever figures of the source data change, just those are listed, oldest
     }
 
     rows = rows_of(tab, "#differences")
-    expect rows.size == 5 + expected.size
-    for i, start in expected { expect rows[5 + i].starts_with(start) }
+    expect rows.size == 6 + expected.size
+    for i, start in expected { expect rows[6 + i].starts_with(start) }
   }
+}
+
+test "stock on hand and a cost are listed, and each order takes the stock that it's tried with" {
+  set_time_limit(3m)
+  tab = open_tab("/")
+  tab.click("Pin this scenario")
+  enter(tab, "Stock on hand", "5000")
+  enter(tab, "Cost of a board ordered", "42.55")
+  for _ in 0..2 {
+    // The exact costs are £4,013,315.50 and £3,921,963.35.
+    expect rows_of(tab, "#differences")[5..] == [
+      "Expected cost | £4,013,316 | £3,921,963 | −£91,352",
+      "Stock on hand | 0 | 5,000 | +5,000",
+      "Cost of a board ordered | £40 | £42.55 | +£2.55",
+    ]
+    expect rows_of(tab, "#bets") == [
+      "Pinned order: 47,607 boards | 0 left over | 5,000 left over",
+      "Current order: 42,607 boards | 5,000 unmet from 2036 | 0 left over",
+    ]
+    tab.reload()
+  }
+}
+
+test "every input is listed when they all differ, even a hidden variant's weight" {
+  rows = rows_of(open_plan(heaviest, principal), "#differences")
+  expect rows.size == 60 and rows[59].starts_with("Sold in 2026 |")
+  expect rows[5].starts_with("Expected cost | £")
+    and rows[14..21] == [
+      "Stock on hand | 0 | 5,000,000 | +5,000,000",
+      "Cost of a board ordered | £40 | £10,000 | +£9,960",
+      "Cost of a refurbished arrival | £15 | £10,000 | +£9,985",
+      "Cost of a board in closing stock | £2 | £10,000 | +£9,998",
+      "Cost of an unmet repair | £250 | £10,000 | +£9,750",
+      "Weight of “Current assumptions” | 4 | 10 | +6",
+      "Weight of “Wear sets in sooner” | 2 | 10 | +8",
+    ]
 }

@@ -10,7 +10,7 @@ with test_tabs
 
 // The whole numbers in each element that matches, in order.
 fn numbers(tab: BrowserTab, selector: Str) -> List<Int> {
-  text = tab.texts(css(selector)).join(" ").replace(",", "").replace("−", "-")
+  text = tab.texts(css(selector)).join(" ").replace(",", "").replace("−", "-").replace("£", "")
   text.words().list().filter_map(word => (word.strip_suffix(".") else word).to_int())
 }
 
@@ -31,14 +31,15 @@ test "the main points and the order panel tell the four orders apart" {
   (suggested, from_sales, chosen) = (current.suggested_order, current.trend_order, current.outcome)
 
   points = numbers(tab, "#main-points dd")
-  expect points[..5] == [
+  expect points[..6] == [
     suggested,
     2036,
+    current.scenario.on_hand,
     current.demand.sum(),
     current.outcome_of(suggested).refurbished(),
     from_sales,
   ]
-  expect points[5..] == in_sentence(current.outcome_of(from_sales)) + [current.best_value]
+  expect points[6..] == in_sentence(current.outcome_of(from_sales)) + [current.best_value]
 
   expect numbers(tab, "#order b") == [suggested, from_sales, current.best_value]
   expect tab.value("Boards to order") == chosen.order.with_commas()
@@ -63,14 +64,16 @@ test "the comparison keeps each scenario's figures in its own column" {
     expect numbers(tab, "{cell}(3)") == in_cell(current.outcome_of(order))
   }
 
-  // The eight sliders come between the five results and the source data.
-  cell = "#differences tbody tr:is(:nth-child(-n+5), :nth-child(n+14)) td:nth-child"
+  // The expected cost, eight sliders and 14 other inputs come between these and the source data.
+  cell = "#differences tbody tr:is(:nth-child(-n+5), :nth-child(n+29)) td:nth-child"
   pairs = compared(pinned, current)
   expect numbers(tab, "{cell}(2)") == pairs.map(it => it.0)
   expect numbers(tab, "{cell}(3)") == pairs.map(it => it.1)
   expect numbers(tab, "{cell}(4)") == pairs.map(it => it.1 - it.0)
-  expect numbers(tab, "#differences tbody tr:nth-child(13) td")
+  expect numbers(tab, "#differences tbody tr:nth-child(14) td")
     == [pinned.scenario.refurbishment.turnaround, current.scenario.refurbishment.turnaround]
+  expect numbers(tab, "#differences tbody tr:nth-child(6) td")[..2]
+    == [pinned, current].map(it => it.prospects().cost.rounded())
 }
 
 fn compared(pinned: Projection, current: Projection) -> List<(Int, Int)> {
@@ -133,5 +136,32 @@ test "the ledger and its download are of the chosen order" {
     ]
     expect numbers(tab, "#ledger tbody tr:nth-child({i + 1}) td") == row
     expect text.lines()[i + 1] == row.map(it => "{it}").join(",")
+  }
+}
+
+test "each order and each future is costed on the current scenario" {
+  set_time_limit(3m)
+  (tab, current, _) = open_sample(each(0..3))
+  var orders: List<Int> = [current.suggested_order, current.trend_order, current.best_value]
+  if current.scenario.order is :own(boards) { orders.push(boards) }
+  expect tab.texts(css("#orders td:not(:first-child)")) == orders.flat_map(order => {
+    it = current.futures.prospects_of(order)
+    [
+      order.with_commas(),
+      "£{it.cost.rounded().with_commas()}",
+      "{it.chance_of_lasting.rounded()}%",
+      it.unmet.rounded().with_commas(),
+      it.left_over.rounded().with_commas(),
+    ]
+  })
+
+  for row, (lever, shift) in variants {
+    position = min(lever.position(current.scenario) + shift, lever.most)
+    varied = lever.moved(current.scenario, position)
+    pence = Projection(varied).outcome_of(current.outcome.order).cost(current.scenario.costs)
+    cells = "#futures tbody tr:nth-child({row + 2})"
+    expect numbers(tab, "{cells} td")
+      == [varied.fleet.demand(2026), varied.sales[14], (pence + 50) / 100]
+    expect tab.value(css("{cells} input")) == "{current.scenario.weights.variants[row]}"
   }
 }

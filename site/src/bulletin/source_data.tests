@@ -25,7 +25,7 @@ test "an edited installation changes the order, and not the pinned scenario" {
   retype(tab, "41,200", "60000")
   expect tab.texts(css("#suggested-order")) == ["51,565 boards"]
   expect tab.is_visible("60,000 installed in 2019")
-  expect rows_of(tab, "#differences")[5..] == [
+  expect rows_of(tab, "#differences")[6..] == [
     "Boilers installed | 249,500 | 268,300 | +18,800",
     "Installed in 2019 | 41,200 | 60,000 | +18,800",
   ]

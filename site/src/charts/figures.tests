@@ -55,8 +55,10 @@ test "a highlighted batch's segments add up to the share that the page states" {
 test "the stock chart and its key follow both ledgers" {
   set_time_limit(3m)
   (tab, current, pinned) = open_sample(each(0..3))
-  expect bar(tab, 3, ".order[data-year]") == (0, current.outcome.order)
-  expect dot(tab, 3, "pinned", 2026) == pinned.outcome.order
+  (on_hand, order) = (current.scenario.on_hand, current.outcome.order)
+  expect bar(tab, 3, ".on_hand[data-year]") == (0, on_hand)
+  expect bar(tab, 3, ".order[data-year]") == (on_hand, on_hand + order)
+  expect dot(tab, 3, "pinned", 2026) == pinned.scenario.on_hand + pinned.outcome.order
   for i, line in current.outcome.years {
     (in_year, other) = ("[data-year='{2027 + i}']", pinned.outcome.years[i])
     expect bar(tab, 3, ".refurbished{in_year}") == (line.opening, line.opening + line.arrivals)
@@ -70,6 +72,8 @@ test "the stock chart and its key follow both ledgers" {
       "Issued {line.issued.with_commas()}",
       "Closing stock {line.closing.with_commas()}",
       "Unmet {line.unmet.with_commas()}",
+      "On hand {on_hand.with_commas()}",
+      "Order {order.with_commas()}",
       "Pinned stock {other.closing.with_commas()}",
       "Pinned unmet {other.unmet.with_commas()}",
     ]
