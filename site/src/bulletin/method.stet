@@ -1,10 +1,19 @@
 import icons { Icon }
+import ../model/costs { Cost }
 import ../model/levers { Lever }
+import ../model/weights { Future, all_futures }
 import ../model/years { order_year }
 import ../plan
 import ../wording
 
 fn setting(lever: Lever) -> Text { wording.setting(lever, plan.current) }
+
+fn price(cost: Cost) -> Text { wording.price(plan.current.costs.price(cost)) }
+
+fn weighed(future: Future) -> Text {
+  remark = if future.is_shown(plan.current) { "" } else { " (hidden, so not counted)" }
+  "{future.label()} {plan.current.weights.of_future(future)}{remark}"
+}
 
 // This quotes every assumption, so that a printout, which has no sliders, stands by itself.
 pub view Method() {
@@ -34,15 +43,39 @@ pub view Method() {
         "A straight line is fitted to the five years of sales before {order_year}. Its order is the "
         "smallest that would last if demand followed that line, with the same refurbishment."
       </Topic>
+      <Topic title="Stock on hand">
+        "There {if plan.current.on_hand == 1 { "is" } else { "are" }} {wording.boards(plan.current.on_hand)} on hand. "
+        "That and the order make the opening stock for {order_year}. The suggested order and the "
+        "one from past sales allow for it, and may be 0."
+      </Topic>
+      <Topic title="An order’s cost">
+        "It’s the sum, over the ten years, of {price(:ordered)} for each board ordered, "
+        "{price(:refurbished)} for each refurbished arrival, {price(:kept)} for each board in each "
+        "year’s closing stock and {price(:unmet)} for each unmet repair. Nothing is discounted or "
+        "resold."
+      </Topic>
+      <Topic title="Futures and weights">
+        "The futures are the current assumptions and the variants. One doesn’t count if its weight "
+        "is 0, or if it’s hidden because its slider can’t move. The weights are: "
+        "{all_futures.map(it => weighed(it)).join("; ")}."
+      </Topic>
+      <Topic title="Best value">
+        "An order’s expected cost, unmet repairs and leftovers are weighted averages over the futures "
+        "that count. Its chance of lasting is the share of their weight in which nothing is unmet. "
+        "The best value has the lowest expected cost of the orders that are tried, which are given "
+        "under Figure 4."
+      </Topic>
       <Topic title="Rounding">
         "A year’s expected failures are added up and rounded once, so its demand is within half a "
         "board of them. Each batch gets the whole part of its own, and the remaining boards go to the "
         "largest fractions, the older batch first on a tie. Boilers in service, returns and "
-        "refurbished boards round down."
+        "refurbished boards round down. Costs and averages are exact until they’re shown, with a "
+        "half going up."
       </Topic>
       <Topic title="Limitations">
         "These are expected values in whole boards, with no margin for chance, or for boards that "
-        "spoil in storage. Use the variants to judge how much to add."
+        "spoil in storage. Use the variants to judge how much to add. The chance of lasting only "
+        "reflects the weights that you give them."
       </Topic>
     </dl>
     <div class="screen-only">

@@ -1,4 +1,5 @@
 import test_tabs { css, open_tab }
+import ../samples { open_sample }
 
 with test_tabs
 
@@ -22,4 +23,23 @@ test "a printout has the report, and not the sliders" {
   expect tab.is_visible("Wear sets in after")
   tab.set_printing(true)
   expect tab.is_visible("47,607 boards") and not tab.is_visible("Wear sets in after")
+}
+
+test "a printout gives the stock on hand, every cost and every weight, even a hidden one" {
+  (tab, _, _) = open_sample(1)
+  tab.type("Wear sets in after", "2")
+  tab.set_printing(true)
+  method = css("#method")
+  expect tab.has_text(method, "There are 2,600 boards on hand.")
+  expect tab.has_text(
+    method,
+    "£55 for each board ordered, £21.50 for each refurbished arrival, £3 for each board in each year’s closing stock and £180.01 for each unmet repair.",
+  )
+  expect tab.has_text(
+    method,
+    "Current assumptions 9; Wear sets in sooner 3 (hidden, so not counted); Wear sets in later 0; More worn boards fail 8;",
+  )
+  expect tab.has_text(method, "More returns can be refurbished 4.")
+  expect tab.has_text(css("#costing"), "Only these orders are tried")
+    and tab.is_visible(css("#figure-4"))
 }
