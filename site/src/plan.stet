@@ -40,7 +40,9 @@ pub fn set_on_hand(count: OnHand) { change_current(it => it.on_hand = count) }
 
 pub fn set_price(cost: Cost, price: Price) { change_current(it => it.costs.set(cost, price)) }
 
-pub fn set_weight(future: Future, weight: Weight) { change_current(it => it.weights.set(future, weight)) }
+pub fn set_weight(future: Future, weight: Weight) {
+  change_current(it => it.weights.set(future, weight))
+}
 
 pub fn choose_order(order: OrderChoice) {
   before = newest().order
@@ -109,7 +111,9 @@ pub action reset() {
 
   before = newest()
   change_current(it => it = principal)
-  if await offer_undo("The assumptions, order, stock on hand, costs, weights and source data were reset.") {
+  if await offer_undo(
+    "The assumptions, order, stock on hand, costs, weights and source data were reset."
+  ) {
     change_current(it => it = undone(before, principal, it))
 
     // If a later paste is undone too, it has to uncover her figures and not the invented ones.

@@ -1,6 +1,7 @@
 import json
 import test_tabs { BrowserTab, css, open_tab }
 import ./charts/reading { dot }
+import ./controls/typing { enter }
 import ./samples { open_sample }
 
 with test_tabs
@@ -241,4 +242,62 @@ test "the planner is told when her saved plan can't be read, and its text is kep
   expect tab.is_visible(notice)
   tab.type(wear, "7")
   expect not tab.is_visible(notice) and tab.stored(:local, "plan.unread") == damaged
+}
+
+const new_inputs = ["Stock on hand", "Cost of a board ordered", "Weight of “Wear sets in later”"]
+
+fn new_values(tab: BrowserTab) -> List<Text> { new_inputs.map(it => tab.value(it)) }
+
+test "stock on hand, costs and weights are saved, swapped, reset and undone with their scenario" {
+  set_time_limit(3m)
+  starting: List<Text> = ["0", "£40", "2"]
+  hers: List<Text> = ["5,000", "£42.55", "7"]
+  tab = open_tab("/")
+  tab.click("Pin this scenario")
+  for i, field in new_inputs { enter(tab, field, hers[i]) }
+  tab.reload()
+  expect new_values(tab) == hers
+  tab.click("Swap with pinned")
+  expect new_values(tab) == starting
+  tab.click("Swap with pinned")
+  tab.click("Reset")
+  expect new_values(tab) == starting
+  tab.click("Undo")
+  expect new_values(tab) == hers
+}
+
+test "undoing a reset keeps a cost and a weight that were entered since, and brings back the rest" {
+  set_time_limit(3m)
+  (tab, _, _) = open_sample(0)
+  var expected = saved_plan(tab).current
+  expected.costs.kept = 9
+  expected.weights.variants[3] = 10
+  tab.click("Reset")
+  enter(tab, "Cost of a board in closing stock", "9")
+  enter(tab, "Weight of “Fewer worn boards fail”", "10")
+  tab.click("Undo")
+  expect saved_plan(tab).current == expected
+}
+
+// A scenario as it was saved before there were costs.
+fn earlier_format(wear_age: Int, order: Str) -> Text {
+  batches = principal.fleet.batches.map(it => "\{\"year\":{it.year},\"installed\":{it.installed}}")
+  """
+    \{"fleet":\{"batches":[{batches.join(",")}],
+    "failures":\{"early_rate":0.6,"wear_age":{wear_age},"wear_years":5,"worn_rate":9.0},
+    "median_life":14},"sales":{json.encode(principal.sales)},
+    "refurbishment":\{"return_rate":70.0,"success_rate":40.0,"turnaround":1},"order":{order}}
+    """
+}
+
+test "an earlier plan opens with its own order and its pin, and the starting stock, costs and weights" {
+  set_time_limit(3m)
+  tab = open_tab("/")
+  (hers, other) = (earlier_format(9, `{"own":50000}`), earlier_format(7, `"suggested"`))
+  tab.store(:local, "plan", "\{\"current\":{hers},\"pinned\":{other}}")
+  tab.reload()
+  expect tab.is_checked("My own figure") and tab.value("Boards to order") == "50,000"
+  expect new_values(tab) == ["0", "£40", "2"]
+  tab.click("Swap with pinned")
+  expect tab.value("Boards to order") == "66,825" and new_values(tab) == ["0", "£40", "2"]
 }

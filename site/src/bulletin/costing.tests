@@ -1,5 +1,6 @@
 import test_tabs { css, open_tab }
 import ../controls/typing { enter }
+import ../model/weights { all_futures }
 import ./rows { rows_of }
 
 with test_tabs
@@ -73,4 +74,18 @@ test "a cost that isn't allowed changes nothing, and the page says what is" {
     "Cost of a board ordered must be from £0 to £10,000, to the penny, and not “{text}”.",
   )
   expect tab.value("Cost of a board ordered") == "£40" and tab.is_disabled("Reset")
+}
+
+test "the largest stock, costs, weights and order are still exact to the pound" {
+  set_time_limit(3m)
+  tab = open_tab("/")
+  enter(tab, "Stock on hand", "5,000,000")
+  for cost in Cost.all { enter(tab, cost.label, "£10,000") }
+  for future in all_futures { enter(tab, wording.weight_label(future), "10") }
+  enter(tab, "Boards to order", "999,999,999")
+  rows = rows_of(tab, "#orders")
+  expect rows[2].starts_with("Best value order | 0 |")
+  expect rows[3]
+    == "Your own figure | 999,999,999 | £110,497,807,583,333 | 100% | 0 | 1,004,952,268"
+  expect tab.texts(css("#figure-4 .tick")).last() == "£150.0tn"
 }
