@@ -12,13 +12,13 @@ import ./tables { figure_column, heading_column }
 const latest_year = order_year - 1
 
 // `at` is the future's place in `all_futures`.
-pub data FutureRow { at: Int, needed: Text, sold: Text, cost: Text }
+pub data FutureRow { at: Int, name: Text, needed: Text, sold: Text, cost: Text }
 pub FutureRow is fields.Fields
 
 pub view Weighting() {
   live order = plan.projected.outcome.order
   live columns = [
-    heading_column("at", "Future"),
+    heading_column("name", "Future"),
     figure_column("weight", "Weight", has_data: false),
     figure_column("needed", "Needed in {latest_year}"),
     figure_column("sold", "Sold in {latest_year}"),
@@ -35,10 +35,8 @@ pub view Weighting() {
     </p>
     <data_table.Table table={@table} label="The futures and their weights" class="in-pane">
       view cell(row, field) {
-        future = all_futures[row.at]
         match field {
-          "at" => "{future.label()}"
-          "weight" => <WeightField future={future}/>
+          "weight" => <WeightField future={all_futures[row.at]}/>
           else => "{@table.cell_text(row, field)}"
         }
       }
@@ -54,6 +52,7 @@ fn future_rows() -> List<FutureRow> {
     pence = forecast.cost_of(plan.projected.outcome.order)
     rows.push(FutureRow {
       at,
+      name: future.label(),
       needed: forecast.scenario.fleet.demand(latest_year).with_commas(),
       sold: plan.current.figure(latest_year, :sold).with_commas(),
       cost: wording.whole_pounds(Fraction { total: pence, divisor: 100 }),
