@@ -63,6 +63,14 @@ main { padding: 0 var(--page-margin) 4rem }
   .figures { grid-template-columns: repeat(2, minmax(0, 1fr)) }
 }
 
+/* On a laptop all three charts are on the first screen, with every slider that moves them. */
+@media screen and (min-width: 80rem) {
+  .report { row-gap: 0.9rem }
+  .report > section:has(> h2) { margin-top: 1.85rem }
+  .figures { grid-template-columns: repeat(3, minmax(0, 1fr)); gap: 0.5rem 1.1rem }
+  .figures > .note { margin-top: 0 }
+}
+
 @media print {
   html { print-color-adjust: exact }
   main { display: block }

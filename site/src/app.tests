@@ -1,4 +1,5 @@
 import test_tabs { css, open_blank_tab, open_tab }
+import ./samples { open_sample }
 
 with test_tabs
 
@@ -8,10 +9,19 @@ test "the page fits a phone, a tablet and a small laptop" {
   tab.click("Pin this scenario")
   tab.click("41,200 installed in 2019")
   tab.type("Wear sets in after", "7")
-  for width in [340, 390, 768, 900, 1160] {
+  for width in [340, 390, 768, 900, 1160, 1280] {
     tab.resize(width, 800)
     expect not tab.overflows_horizontally(css("html"))
   }
+}
+
+test "on a laptop, the first screen has all three charts and every slider" {
+  set_time_limit(3m)
+  tab = if each(true, false) { open_tab("/") } else { open_sample(0).0 }
+  tab.resize(1366, 850)
+  boxes = tab.bounding_boxes(css(".plot, input[type='range']"))
+  expect boxes.size == 3 + 9
+  for box in boxes { expect box.y > 0.0 and box.y + box.height <= 850.0 }
 }
 
 test "a tap on a chart picks its year" {

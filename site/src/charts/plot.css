@@ -17,3 +17,15 @@ text { fill: var(--muted-foreground); font-size: 0.72rem }
 @container (width < 21.5rem) {
   .every-year text:nth-child(even) { display: none }
 }
+
+@container (width < 16rem) {
+  .every-third-year text:nth-child(even) { display: none }
+}
+
+/* Three abreast, the plots stay level even if only one caption wraps. */
+@media screen and (min-width: 80rem) {
+  :global(.figures) > figure { display: grid; grid-row: span 3; grid-template-rows: subgrid; row-gap: 0.2rem; padding-top: 0.4rem }
+  :global(.figures) h3 { font-size: 0.86rem; letter-spacing: -0.01em }
+  :global(.figures) .note { font-size: 0.75rem }
+  .plot { height: 10rem; margin-right: 0.3rem }
+}

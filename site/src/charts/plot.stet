@@ -76,9 +76,11 @@ view PastAndPromisedYears(scale: Scale) {
 
   <rect class="projected" x="{left}%" width="{100.0 - left}%" height="100%"/>
   <text x="{left}%" y="-5">"Promised years →"</text>
-  for year in scale.first_year..=scale.last_year by 3 {
-    <ColumnLabel x={scale.center(year)} label="{year}"/>
-  }
+  <g class="every-third-year">
+    for year in scale.first_year..=scale.last_year by 3 {
+      <ColumnLabel x={scale.center(year)} label="{year}"/>
+    }
+  </g>
 }
 
 view OrderAndPromisedYears(scale: Scale) {

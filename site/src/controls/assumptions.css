@@ -1,7 +1,7 @@
-.levers { display: grid; gap: 0.7rem 2rem; align-items: start; overflow-y: auto; scrollbar-width: thin }
+.levers { display: grid; gap: 0.5rem 2rem; align-items: start; overflow-y: auto; scrollbar-width: thin }
 header { display: flex; grid-column: 1 / -1; align-items: center; justify-content: space-between }
 h2 { font-size: 1.25rem }
-section { display: grid; gap: 0.35rem; padding-top: 0.55rem; border-top: 1px solid var(--border) }
+section { display: grid; gap: 0.3rem; padding-top: 0.45rem; border-top: 1px solid var(--border) }
 h3 { font-size: 0.88rem }
 
 label { display: grid; grid-template-columns: 1fr auto; gap: 0 0.5rem; font-size: 0.82rem; font-weight: 400 }

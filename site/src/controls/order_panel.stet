@@ -65,14 +65,10 @@ pub view OrderPanel() {
         />
       </div>
     </div>
-    <input
-      type="range"
-      aria-label="Size of the order"
-      min="0"
-      max={@slider_end}
-      value={@order}
-      on.input={choose_own(value)}
-    />
+    <label class="size screen-only">
+      "Size of the order"
+      <input type="range" min="0" max={@slider_end} value={@order} on.input={choose_own(value)}/>
+    </label>
     <StockOnHand/>
     <Verdict/>
     <Pin/>
