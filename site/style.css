@@ -17,6 +17,9 @@
   --best-value: light-dark(#5c7a00, #c3e35a);
   --pinned: light-dark(#a1279b, #ee93ea);
 
+  /* The opacity of the batches that aren't selected. */
+  --faded: 0.45;
+
   --page-margin: max(1rem, (100% - 86rem) / 2, 2.2vw);
 }
 

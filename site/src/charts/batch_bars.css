@@ -7,4 +7,4 @@ rect {
 }
 
 .chosen { fill: var(--chosen) }
-.faded { fill-opacity: 0.45 }
+.faded { fill-opacity: var(--faded) }

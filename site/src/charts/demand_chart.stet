@@ -29,7 +29,7 @@ pub view DemandChart() {
       <Series scale={@scale} mark={:trend} start_year={order_year} values={@trend}/>
     </Plot>
     <Key>
-      <Entry mark={:stock} label="Needed" amount={@fleet.demand(spotlight.year)}/>
+      <Entry mark={:batches} label="Needed" amount={@fleet.demand(spotlight.year)}/>
       if spotlight.batch is some(batch) {
         amount = @fleet.shares(spotlight.year)[batch.year - first_year]
         <Entry mark={:chosen} label="{batch.year} boilers" amount={amount}/>

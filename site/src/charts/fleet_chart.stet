@@ -26,7 +26,7 @@ pub view FleetChart() {
       <Series scale={@scale} mark={:pinned} start_year={first_year} values={@pinned}/>
     </Plot>
     <Key>
-      <Entry mark={:stock} label="In service" amount={@fleet.in_service(spotlight.year)}/>
+      <Entry mark={:batches} label="In service" amount={@fleet.in_service(spotlight.year)}/>
       if spotlight.batch is some(batch) {
         amount = @fleet.batch_in_service(batch, spotlight.year)
         <Entry mark={:chosen} label="{batch.year} boilers" amount={amount}/>

@@ -35,3 +35,13 @@ test "the year stops at each chart's ends" {
   tab.press("left")
   expect key_of(tab, 1) == ["In service 2,400"]
 }
+
+test "a swatch goes pale just when its bars do" {
+  tab = open_tab("/")
+  pale = css(".key li:has(.swatch.faded)")
+  expect tab.count(pale) == 0
+  tab.click("41,200 installed in 2019")
+  expect tab.texts(pale) == ["In service 220,174", "Needed 2,657"]
+  tab.click("41,200 installed in 2019")
+  expect tab.count(pale) == 0
+}
