@@ -40,7 +40,7 @@ main { padding: 0 var(--page-margin) 4rem }
 .report table { font-variant-numeric: tabular-nums }
 .report td { height: auto; padding-block: 0.375rem }
 .report td:has(input) { padding-block: 0 }
-.report input.entry { width: 7rem; min-height: 0; height: 1.8rem; padding: 0 0.5rem; font-weight: 700; text-align: end }
+.report input.entry { flex: none; width: 7rem; min-height: 0; height: 1.8rem; padding: 0 0.5rem; font-weight: 700; text-align: end }
 #futures input.entry { width: 3.5rem }
 .report thead th { border-bottom: 1px solid var(--foreground); color: var(--foreground); font-weight: 700 }
 

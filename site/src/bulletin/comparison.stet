@@ -76,7 +76,7 @@ view Differences(pinned: Projection) {
   // There can be 60 rows, and no buttons lead to a second page.
   live table = data_table.table(@rows, row => row.measure, @columns, Query { page_size: 100 })
 
-  <data_table.Table table={@table} label="The two scenarios" id="differences" cards={false}>
+  <data_table.Table table={@table} label="The two scenarios" id="differences" class="in-pane">
     view cell(row, field) {
       <div class.detail={row.is_detail and field == "measure"}>{@table.cell_text(row, field)}</div>
     }

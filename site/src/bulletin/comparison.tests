@@ -118,3 +118,19 @@ test "every input is listed when they all differ, even a hidden variant's weight
       "Weight of “Wear sets in sooner” | 2 | 10 | +8",
     ]
 }
+
+test "the largest figures stay inside the comparison and the costs' tables, each on one line" {
+  set_time_limit(3m)
+  tab = open_plan(heaviest, Scenario { ..principal, costs: heaviest.costs, order: heaviest.order })
+  for width in [340, 390, 600, 768, 900, 1366] {
+    tab.resize(width, 800)
+    for part in ["html", "#bets", "#differences", "#orders", "#futures > div"] {
+      expect not tab.overflows_horizontally(css(part))
+    }
+
+    edge = tab.bounding_box(css("#comparison"))
+    for box in tab.bounding_boxes(css("#differences td:not(:first-child) div")) {
+      expect box.x + box.width <= edge.x + edge.width and box.height < 30.0
+    }
+  }
+}
