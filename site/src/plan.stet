@@ -16,9 +16,12 @@ import ./wording { boards }
 var withdrawals = 0
 live saved = storage.slot("plan", Plan(principal), on.outside_change: withdraw_undo())
 
+// By itself, so that the pinned scenario's best value isn't searched for again at every edit.
+live pinned_scenario = @saved.value.pinned
+
 pub live current = @saved.value.current
 pub live projected = Projection(@current)
-pub live pinned = @saved.value.pinned.map(it => Projection(it))
+pub live pinned = @pinned_scenario.map(it => Projection(it))
 pub live is_pinned = @saved.value.pinned == @current
 pub live is_untouched = @current == principal
 pub live is_unreadable = @saved.is_unreadable

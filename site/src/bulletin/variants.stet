@@ -1,6 +1,5 @@
 import fields
 import extra/data_table
-import ../model/forecast { Forecast }
 import ../model/outcome { Outcome }
 import ../model/variants { Variant }
 import ../plan
@@ -9,7 +8,7 @@ import ./tables { OutcomeCell, figure_column, heading_column }
 
 // How the planner's order fares if this variant comes true.
 fn outcome_in(variant: Variant) -> Outcome {
-  Forecast(variant.applied_to(plan.current)).outcome_of(plan.projected.outcome.order)
+  plan.projected.futures.forecast_of(:variant(variant)).outcome_of(plan.projected.outcome.order)
 }
 
 pub data VariantRow { variant: Variant }
@@ -42,14 +41,14 @@ pub view Variants() {
     </p>
     <data_table.Table table={@table} label="Variant projections">
       view cell(row, field) {
-        varied = row.variant.applied_to(plan.current)
+        varied = plan.projected.futures.forecast_of(:variant(row.variant))
         match field {
-          "suggested" => "{Forecast(varied).suggested_order.with_commas()}"
+          "suggested" => "{varied.suggested_order.with_commas()}"
           "outcome" => <OutcomeCell outcome={outcome_in(row.variant)}/>
           "balance" => <Balance outcome={outcome_in(row.variant)} longest={max(@longest, 1)}/>
           else => {
             "{row.variant.label} "
-            <span class="muted">"({wording.setting(row.variant.lever, varied)})"</span>
+            <span class="muted">"({wording.setting(row.variant.lever, varied.scenario)})"</span>
           }
         }
       }

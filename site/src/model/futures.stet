@@ -4,7 +4,7 @@ import ./fraction { Fraction }
 import ./percent { Count }
 import ./scenario { Scenario }
 import ./stock { largest_order }
-import ./weights { Weight, all_futures }
+import ./weights { Future, Weight, all_futures }
 
 // `weight` is 0 for a future that doesn't count, even if it's hidden and keeps another.
 pub data WeighedFuture { forecast: Forecast, weight: Weight }
@@ -27,6 +27,11 @@ pub fn Futures.new(scenario: Scenario) -> Futures {
       weight: if future.is_shown(scenario) { scenario.weights.of_future(future) } else { 0 },
     }),
   }
+}
+
+pub fn Futures.forecast_of(self, future: Future) -> read Forecast {
+  at = all_futures.find(future) else panic("every future is listed")
+  @all[at].forecast
 }
 
 // What's expected of an order, in pounds, percent, repairs and boards.
