@@ -75,7 +75,9 @@ pub const order_rule = "must be a whole number from 0 to 999,999,999"
 
 pub fn weight_label(future: Future) -> Text { "Weight of “{future.label()}”" }
 
-pub fn weight_rule(future: Future) -> Text { "must be a whole number from {future.least_weight()} to 10" }
+pub fn weight_rule(future: Future) -> Text {
+  "must be a whole number from {future.least_weight()} to 10"
+}
 
 pub fn refused_entry(label: Str, entry: Str, rule: Str) -> Text {
   given = if entry.is_blank() { "blank" } else { quoted(entry.trim()) }

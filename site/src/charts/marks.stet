@@ -3,7 +3,18 @@ import ../spotlight
 import ./scale { Scale }
 
 // Each mark's name is its class in marks.css.
-pub type Mark = batches | on_hand | order | stock | issued | refurbished | unmet | chosen | sales | trend | pinned
+pub type Mark =
+  | batches
+  | on_hand
+  | order
+  | stock
+  | issued
+  | refurbished
+  | unmet
+  | chosen
+  | sales
+  | trend
+  | pinned
 
 // The left and right edges of a bar, as fractions of its column. Arrivals and issues share one.
 table edges(mark: Mark) -> (F64, F64) {
@@ -44,7 +55,13 @@ pub view Series(scale: Scale, mark: Mark, start_year: Int, values: [Int]) {
 }
 
 pub view Swatch(mark: Mark) {
-  <svg class="swatch {mark.name}" class.faded={mark == :batches and spotlight.batch_year is not none} width="14" height="10" aria-hidden="true">
+  <svg
+    class="swatch {mark.name}"
+    class.faded={mark == :batches and spotlight.batch_year is not none}
+    width="14"
+    height="10"
+    aria-hidden="true"
+  >
     if mark is :sales | :trend | :pinned {
       <line x2="14" y1="5" y2="5"/>
       <circle cx="7" cy="5" r="2.8"/>

@@ -4,7 +4,8 @@ import ../plan
 import ../spotlight
 import ./scale { Axis, Scale }
 
-// The stock chart shows the order and any stock on hand in the column before the first promised year.
+// The stock chart shows the order and any stock on hand in the column before the first promised
+// year.
 pub const order_column = order_year - 1
 
 pub view Figure(number: Int, title: Str, measure: Str, children: view()) {
@@ -85,7 +86,10 @@ view PastAndPromisedYears(scale: Scale) {
 
 view OrderAndPromisedYears(scale: Scale) {
   <g class="every-year">
-    <ColumnLabel x={scale.center(order_column)} label={if plan.current.on_hand == 0 { "Order" } else { "Start" }}/>
+    <ColumnLabel
+      x={scale.center(order_column)}
+      label={if plan.current.on_hand == 0 { "Order" } else { "Start" }}
+    />
     for year in order_year..=scale.last_year {
       <ColumnLabel x={scale.center(year)} label="{year}"/>
     }
@@ -112,7 +116,7 @@ pub fn tick_label(tick: Int) -> Text {
 }
 
 table large_unit(size: Int) -> (F64, Str) {
-  0..1_000_000_000 => (1e6, "m")
+  0..1_000_000_000                 => (1e6, "m")
   1_000_000_000..1_000_000_000_000 => (1e9, "bn")
-  else => (1e12, "tn")
+  else                             => (1e12, "tn")
 }

@@ -4,7 +4,14 @@ import widgets/toasts
 import ../wording
 
 // `read_entry` gives none for an entry that breaks the rule.
-pub view Field<T: Copy + Owned>(label: Str, shown: Str, rule: Str, read_entry: fn(Str) -> T?, on.enter: T, ...input) {
+pub view Field<T: Copy + Owned>(
+  label: Str,
+  shown: Str,
+  rule: Str,
+  read_entry: fn(Str) -> T?,
+  on.enter: T,
+  ...input,
+) {
   fn finish(text: Str) {
     match read_entry(text.trim()) {
       some(figure) => on.enter(figure)

@@ -1,5 +1,5 @@
 // The demand that follows from one set of assumptions, and how any order would fare against it.
-import ./outcome { Outcome }
+import ./outcome { Outcome, most_cost }
 import ./percent { Count }
 import ./scenario { Scenario }
 import ./sizing { is_smallest_order, smallest_order }
@@ -47,6 +47,8 @@ pub fn Forecast.outcome_of(self, order: Count) -> Outcome {
 // In pence, at this scenario's costs.
 pub fn Forecast.cost_of(self, order: Count) -> Count {
   require order <= largest_order
+  claim never panics
+  claim result <= most_cost
 
   @outcome_of(order).cost(@scenario.costs)
 }

@@ -1,9 +1,10 @@
 // An order weighed across the futures, and the order that's the best value.
 import ./forecast { Forecast }
 import ./fraction { Fraction }
+import ./outcome { most_cost, most_in_stock }
 import ./percent { Count }
 import ./scenario { Scenario }
-import ./stock { largest_order }
+import ./stock { largest_order, most_needed }
 import ./weights { Future, Weight, all_futures }
 
 // `weight` is 0 for a future that doesn't count, even if it's hidden and keeps another.
@@ -58,7 +59,11 @@ pub fn Futures.prospects_of(self, order: Count) -> Prospects {
     and result.left_over.divisor == whole
 
   var weight = 0, pence = 0, lasting = 0, unmet = 0, left_over = 0
-  for future in @all {
+  for done, future in @all {
+    invariant pence == @all[..done].sum(it => it.weighted_cost(order))
+    invariant 0 <= pence <= done * 10 * most_cost
+    invariant 0 <= unmet <= done * 100 * most_needed and 0 <= left_over <= done * 10 * most_in_stock
+
     outcome = future.forecast.outcome_of(order)
     weight += future.weight
     pence += future.weight * outcome.cost(future.forecast.scenario.costs)
@@ -77,9 +82,11 @@ pub fn Futures.prospects_of(self, order: Count) -> Prospects {
 
 // The expected cost in pence, times the total weight, which is the same for every order.
 pub spec fn Futures.weighted_cost(self, order: Count) -> Int {
-  require order <= largest_order
+  @all.sum(it => it.weighted_cost(order))
+}
 
-  @all.sum(it => it.weight * it.forecast.cost_of(order))
+spec fn WeighedFuture.weighted_cost(self, order: Count) -> Int {
+  if order > largest_order { 0 } else { @weight * @forecast.cost_of(order) }
 }
 
 // An order may be listed more than once.
@@ -88,21 +95,33 @@ pub fn Futures.orders_to_try(self) -> List<Count> {
   claim every order: Count { result.has(order) == @is_tried(order) }
 
   suggested = @all.filter(it => it.weight > 0).map(it => it.forecast.suggested_order)
-  largest = suggested.max() else never
-  suggested + List.filled_by(101, percent => Count(largest * percent / 100))
+  largest = @largest_suggested()
+  steps = List.filled_by(101, percent => Count(largest * percent / 100))
+  prove every order in suggested { @is_tried(order) }
+  prove every percent in 0..=100 {
+    steps[percent] == largest * percent / 100 and @is_tried(steps[percent])
+  }
+
+  suggested + steps
 }
 
 pub spec fn Futures.is_tried(self, order: Count) -> Bool {
-  any future in @all {
-    suggested = future.forecast.suggested_order
-    is_largest = every other in @all {
-      other.weight == 0 or other.forecast.suggested_order <= suggested
-    }
+  (any future in @all {
+    future.weight > 0 and order == future.forecast.suggested_order
+  }) or (any percent in 0..=100 { order == @largest_suggested() * percent / 100 })
+}
 
-    future.weight > 0
-      and (order == suggested
-        or (is_largest and any percent in 0..=100 { order == suggested * percent / 100 }))
+fn Futures.largest_suggested(self) -> Count {
+  claim never panics
+  claim any future in @all {
+    future.weight > 0 and future.forecast.suggested_order == result
   }
+
+  claim every future in @all {
+    future.weight == 0 or future.forecast.suggested_order <= result
+  }
+
+  @all.filter(it => it.weight > 0).map(it => it.forecast.suggested_order).max() else never
 }
 
 pub fn Futures.best_value(self) -> Count {

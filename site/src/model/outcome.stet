@@ -1,4 +1,4 @@
-import ./costs { Costs }
+import ./costs { Costs, Price }
 import ./percent { Count }
 import ./scenario { Scenario }
 import ./stock { OnHand, StockYear, is_in_range, is_ledger_of, largest_order, ledger, most_needed }
@@ -38,13 +38,14 @@ pub fn Outcome.unmet(self) -> Count {
   claim never panics
   claim result == @years.sum(year => year.needed) - @years.sum(year => year.issued)
   claim (result == 0) == every year in @years { year.unmet == 0 }
+  claim result <= 10 * most_needed
 
   @years.sum(year => year.unmet)
 }
 
 pub fn Outcome.left_over(self) -> Count {
   claim never panics
-  claim result == @years[9].closing
+  claim result == @years[9].closing and result <= most_in_stock
   claim result
     == @order + @on_hand + @years.sum(year => year.arrivals) - @years.sum(year => year.issued)
 
@@ -84,8 +85,17 @@ pub fn Outcome.cost(self, costs: Costs) -> Count {
 
   claim result <= most_cost
 
-  @order * costs.ordered.units
-    + @refurbished() * costs.refurbished.units
-    + @years.sum(year => year.closing) * costs.kept.units
-    + @unmet() * costs.unmet.units
+  proof sum_bounds(@years, year => year.arrivals, 0, most_needed)
+  proof sum_bounds(@years, year => year.closing, 0, most_in_stock)
+  charge(@order, costs.ordered)
+    + charge(@refurbished(), costs.refurbished)
+    + charge(@years.sum(year => year.closing), costs.kept)
+    + charge(@unmet(), costs.unmet)
+}
+
+fn charge(count: Count, price: Price) -> Count {
+  proved require count <= 10 * most_in_stock
+  claim result == count * price.units and result <= count * 1_000_000
+
+  count * price.units
 }

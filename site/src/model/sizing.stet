@@ -73,7 +73,7 @@ spec fn fall_after(count: Int, demand: [Count], refurbishment: Refurbishment) ->
 proof fn stock_follows_the_fall(
   years: [StockYear],
   count: Int,
-  supply: Int,
+  supply: Count,
   demand: [Count],
   refurbishment: Refurbishment,
 ) {

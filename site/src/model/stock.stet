@@ -46,7 +46,7 @@ fn run_year(opening: Count, arrivals: Count, needed: Count, return_rate: Percent
 // that came back a whole turnaround earlier.
 pub spec fn is_ledger_of(
   years: [StockYear],
-  supply: Int,
+  supply: Count,
   demand: [Count],
   refurbishment: Refurbishment,
 ) -> Bool {
@@ -99,7 +99,7 @@ pub fn ledger(supply: Count, demand: [Count], refurbishment: Refurbishment) -> L
 // By the end of any year, no more boards have been refurbished than had come back before it began.
 pub proof fn nothing_is_refurbished_early(
   years: [StockYear],
-  supply: Int,
+  supply: Count,
   demand: [Count],
   refurbishment: Refurbishment,
   year: Size,
@@ -125,7 +125,7 @@ proof fn arrivals_trail_returns(years: [StockYear], delay: Turnaround, count: In
 // Every board that was supplied or refurbished has either been issued or is still on the shelf.
 pub proof fn no_board_is_lost(
   years: [StockYear],
-  supply: Int,
+  supply: Count,
   demand: [Count],
   refurbishment: Refurbishment,
   year: Size,

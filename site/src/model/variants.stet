@@ -31,4 +31,9 @@ pub fn Variant.applied_to(self, scenario: Scenario) -> Scenario {
 }
 
 // A variant is hidden if its slider is already at the end.
-pub fn Variant.can_move(self, scenario: Scenario) -> Bool { @applied_to(scenario) != scenario }
+pub fn Variant.can_move(self, scenario: Scenario) -> Bool {
+  spec end = if @shift < 0 { @lever.least } else { @lever.most }
+  claim result == (@lever.exact(scenario) != if @lever.unit == :percent { end * 10 } else { end })
+
+  @applied_to(scenario) != scenario
+}

@@ -59,3 +59,7 @@ pub fn Future.applied_to(self, scenario: Scenario) -> Scenario {
 }
 
 expect Variant.all.size == variant_count
+
+pub proof fn each_future_is_listed_once(future: Future) {
+  claim all_futures.count(it => it == future) == 1
+}
