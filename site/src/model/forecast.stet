@@ -21,10 +21,7 @@ pub fn Forecast.new(scenario: Scenario) -> Forecast {
   claim never panics
   claim identical(result.scenario, scenario)
 
-  demand = List.filled_by(promised_year_count, i => {
-    proof sum_bounds(scenario.fleet.batches, it => it.installed, 0, 5_000_000)
-    scenario.fleet.demand(order_year + i)
-  })
+  demand = List.filled_by(promised_year_count, i => scenario.fleet.demand(order_year + i))
 
   suggested_order = smallest_order(scenario.on_hand, demand, scenario.refurbishment)
   Forecast { scenario, demand, suggested_order }
