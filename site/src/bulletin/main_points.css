@@ -7,6 +7,6 @@ dt + dd { font: 700 clamp(1.5rem, 2.1vw, 2rem) / 1.25 var(--font-heading); font-
 .lead { background: light-dark(#0f3352, #1d527e); color: white }
 
 @media screen and (min-width: 72rem) {
-  dl { grid-template-columns: 1fr 1fr 1.1fr 1fr }
+  dl { grid-template-columns: 1fr 1fr minmax(15.5rem, 1.1fr) 1fr }
   div { padding: 0.6rem 0.8rem }
 }
