@@ -17,6 +17,9 @@ test "the suggested order runs down to nothing in the last year" {
 
 test "a year's stock stands over its own label" {
   tab = open_tab("/")
+
+  // With three charts abreast, only every other year is labeled.
+  tab.resize(1200, 800)
   mark = "#figure-3 .stock[data-year='2031']"
   label = "#figure-3 .year:nth-child(6)"
   middle = position(tab, mark, "x") + position(tab, mark, "width") / 2.0
