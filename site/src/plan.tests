@@ -29,7 +29,7 @@ test "a saved plan that breaks the rules is set aside" {
   tab = open_tab("/")
   tab.type("Back in stock after", "3")
   text = tab.stored(:local, "plan") else ""
-  (good, bad) = each((`"turnaround":3`, `"turnaround":0`), (`"year":2013`, `"year":2012`))
+  (good, bad) = each((`"turnaround":3`, `"turnaround":-1`), (`"year":2013`, `"year":2012`))
   expect text.contains(good)
   tab.store(:local, "plan", text.replace(good, bad))
   tab.reload()

@@ -3,6 +3,7 @@ import ./curves
 import ./fleet
 import ./levers { Lever }
 import ./scenario { principal }
+import ./stock
 import ./weights { Weights }
 
 // The expected cost, the chance of lasting, and the expected unmet repairs and leftovers, as shown.
@@ -53,6 +54,14 @@ test "nor does one whose slider can't move" {
   expect best(late) == 11_662 and shown(late, 11_662) == [721_063, 89, 317, 1959]
 }
 
+test "the best value follows the turnaround" {
+  var scenario = principal
+  for turnaround, expected in [56_516, 57_289, 60_009, 62_851] {
+    scenario.refurbishment.turnaround = turnaround
+    expect best(scenario) == expected
+  }
+}
+
 test "the largest costs are exact" {
   dearest = Scenario {
     ..principal,
@@ -95,12 +104,16 @@ fn PlainFuture.run(self, order: Int) -> (Int, Int) {
   var shelf = order + @scenario.on_hand, pence = order * costs.ordered.units, unmet = 0
   var arrivals = List.filled(13, 0)
   for year, needed in @demand {
-    shelf += arrivals[year]
-    issued = min(shelf, needed)
-    shelf -= issued
+    // What's on the shelf is issued, and then whatever has come back, until no more does.
+    var issued = 0
+    while issued < min(shelf + arrivals[year], needed) {
+      issued = min(shelf + arrivals[year], needed)
+      arrivals[year + workshop.turnaround] =
+        issued * workshop.return_rate.units / 1000 * workshop.success_rate.units / 1000
+    }
+
+    shelf += arrivals[year] - issued
     unmet += needed - issued
-    arrivals[year + workshop.turnaround] =
-      issued * workshop.return_rate.units / 1000 * workshop.success_rate.units / 1000
     pence += arrivals[year] * costs.refurbished.units + shelf * costs.kept.units
   }
 
@@ -121,12 +134,14 @@ test "the best value is the plain model's, whatever the assumptions, costs and w
   failures: curves.Failures,
   median_life: curves.MedianLife,
   success_percent: u8,
+  turnaround: stock.Turnaround,
   on_hand: u16,
   pence: [u16; 4],
   weighting: [u8; 9],
 ) {
   var scenario = Lever.success_rate.moved(principal, success_percent % 101)
   scenario.fleet = fleet.Fleet { ..principal.fleet, failures, median_life }
+  scenario.refurbishment.turnaround = turnaround
   scenario.on_hand = on_hand
 
   // Unless a missed repair costs more than a board, the answer is nearly always 0.

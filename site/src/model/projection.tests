@@ -32,6 +32,14 @@ test "stock on hand comes off both orders, and opens the ledger with the chosen 
   expect plenty.outcome.left_over() == 22_393
 }
 
+test "the suggested order follows the turnaround" {
+  var scenario = principal
+  for turnaround, expected in [45_549, 47_607, 49_837, 52_170] {
+    scenario.refurbishment.turnaround = turnaround
+    expect Projection(scenario).suggested_order == expected
+  }
+}
+
 test "a small fleet's fractions of a failure add up to whole boards" {
   var small = principal
   for i in 0..15 { small.fleet.batches[i].installed = 80 }

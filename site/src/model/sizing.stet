@@ -1,5 +1,5 @@
 // The smallest order that lasts.
-import ./percent { Count, whole_share }
+import ./percent { Count }
 import ./stock { OnHand, Refurbishment, StockYear, is_in_range, is_ledger_of, most_needed }
 
 // While every repair is made, the boards that come back depend on demand alone. So the stock falls
@@ -13,9 +13,9 @@ pub spec fn is_smallest_order(
   refurbishment: Refurbishment,
 ) -> Bool {
   supply = order + on_hand
-  (every count in 0..=demand.size { fall_after(count, demand, refurbishment) <= supply })
+  (every count in 0..=demand.size { deepest_fall_in(count, demand, refurbishment) <= supply })
     and (order == 0
-      or any count in 0..=demand.size { fall_after(count, demand, refurbishment) == supply })
+      or any count in 0..=demand.size { deepest_fall_in(count, demand, refurbishment) == supply })
 }
 
 pub fn smallest_order(on_hand: OnHand, demand: [Count], refurbishment: Refurbishment) -> Count {
@@ -27,6 +27,10 @@ pub fn smallest_order(on_hand: OnHand, demand: [Count], refurbishment: Refurbish
   var fall = 0, deepest = 0
   for i, needed in demand {
     invariant -i * most_needed <= fall <= deepest <= i * most_needed
+
+    if refurbishment.turnaround == 0 {
+      deepest = max(deepest, fall + refurbishment.stock_for(needed))
+    }
 
     fall += needed - full_arrivals(i, demand, refurbishment)
     deepest = max(deepest, fall)
@@ -52,13 +56,12 @@ pub proof fn only_that_much_lasts(
   stock_follows_the_fall(years, demand.size, order + on_hand, demand, refurbishment)
 }
 
-// The refurbished boards that arrive in a year, if every earlier repair was made.
+// The refurbished boards that arrive in a year, if every repair is made.
 fn full_arrivals(year: Size, demand: [Count], refurbishment: Refurbishment) -> Count {
   require year < demand.size
 
   if year < refurbishment.turnaround { return 0 }
-  returned = whole_share(demand[year - refurbishment.turnaround], refurbishment.return_rate)
-  whole_share(returned, refurbishment.success_rate)
+  refurbishment.boards_from(demand[year - refurbishment.turnaround])
 }
 
 // How far the stock has fallen after `count` years in which every repair was made.
@@ -68,6 +71,20 @@ spec fn fall_after(count: Int, demand: [Count], refurbishment: Refurbishment) ->
   returned = if source < 0 { 0 } else { demand[source] * refurbishment.return_rate.units / 1000 }
   arrivals = returned * refurbishment.success_rate.units / 1000
   fall_after(count - 1, demand, refurbishment) + demand[count - 1] - arrivals
+}
+
+// The stock is at its lowest just after a year's last repair. If boards are refurbished within the
+// year, whatever that repair yields has yet to arrive.
+spec fn deepest_fall_in(count: Int, demand: [Count], refurbishment: Refurbishment) -> Int {
+  if count <= 0 or count > demand.size { return 0 }
+  needed = demand[count - 1]
+  to_come = if refurbishment.turnaround > 0 or needed == 0 {
+    0
+  } else {
+    refurbishment.yield(needed) - refurbishment.yield(needed - 1)
+  }
+
+  fall_after(count, demand, refurbishment) + to_come
 }
 
 proof fn stock_follows_the_fall(
@@ -80,7 +97,7 @@ proof fn stock_follows_the_fall(
   require 0 <= count <= demand.size and is_ledger_of(years, supply, demand, refurbishment)
 
   spec has_lasted = every i in 0..count { years[i].unmet == 0 }
-  claim has_lasted == every n in 0..=count { fall_after(n, demand, refurbishment) <= supply }
+  claim has_lasted == every n in 0..=count { deepest_fall_in(n, demand, refurbishment) <= supply }
   claim if has_lasted and count > 0 {
     years[count - 1].closing == supply - fall_after(count, demand, refurbishment)
   }

@@ -18,6 +18,20 @@ test "no demand needs no order" {
   expect smallest_order(0, [], next_year) == 0 and smallest_order(0, [0, 0], next_year) == 0
 }
 
+test "a quick workshop's last board comes too late for the last repair" {
+  same_year = Refurbishment { ..next_year, turnaround: 0 }
+
+  // The 350 repairs yield 140 boards, and the last repair yields the last of them.
+  expect smallest_order(0, [100, 200, 50], same_year) == 211
+  expect smallest_order(0, [100, 200, 51], same_year) == 211
+  expect smallest_order(0, [0, 0], same_year) == 0
+}
+
+test "even a perfect workshop needs one board to start with" {
+  perfect = Refurbishment { return_rate: 100, success_rate: 100, turnaround: 0 }
+  expect [0, 1].map(it => smallest_order(it, [100, 200, 50], perfect)) == [1, 0]
+}
+
 test "it's the first order that lasts, counting up from none" (
   needs: [u8; 10],
   some_on_hand: u16,

@@ -1,7 +1,8 @@
 // The stock of boards, from the day that the last order arrives.
 import ./percent { Count, Percent, whole_share }
 
-pub type Turnaround = Int where 1 <= it <= 3
+// In years, where 0 stands for under a year.
+pub type Turnaround = Int where 0 <= it <= 3
 
 pub const most_on_hand = 5_000_000
 
@@ -12,7 +13,33 @@ pub type OnHand = Int where 0 <= it <= most_on_hand
 // `success_rate` of the returns are refurbished, to arrive in stock `turnaround` years later.
 pub data Refurbishment { return_rate: Percent, success_rate: Percent, turnaround: Turnaround }
 
-// One year's line in the ledger. Arrivals come as the year begins, so they can be issued during it.
+// The boards that are refurbished from one year's repairs.
+pub fn Refurbishment.boards_from(self, repairs: Count) -> Count {
+  whole_share(whole_share(repairs, @return_rate), @success_rate)
+}
+
+// The opening stock that a year's repairs take, if boards are refurbished within the year. The last
+// repair has to be made before its own board comes back, so only the earlier ones can supply it.
+pub fn Refurbishment.stock_for(self, repairs: Count) -> Count {
+  if repairs == 0 { 0 } else { repairs - @boards_from(repairs - 1) }
+}
+
+// The repairs that are made before the shelf is empty, if boards are refurbished within the year.
+// One board may go round millions of times, so this searches for the answer.
+fn Refurbishment.repairs_from(self, opening: Count, needed: Count) -> Count {
+  if @stock_for(needed) <= opening { return needed }
+  if opening == 0 { return 0 }
+
+  var possible: Count = 0, too_many = needed
+  while too_many - possible > 1 {
+    middle = (possible + too_many) / 2
+    if @stock_for(middle) <= opening { possible = middle } else { too_many = middle }
+  }
+
+  possible
+}
+
+// One year's line in the ledger. Its arrivals can be issued during it.
 pub type StockYear {
   pub readonly opening: Count,
   pub readonly arrivals: Count,
@@ -43,7 +70,8 @@ fn run_year(opening: Count, arrivals: Count, needed: Count, return_rate: Percent
 }
 
 // Each year opens with what the one before left, and its only arrivals are refurbished from boards
-// that came back a whole turnaround earlier.
+// that came back a whole turnaround earlier. If that's in the same year, the year's last repair
+// can't use the board that it sends back itself.
 pub spec fn is_ledger_of(
   years: [StockYear],
   supply: Count,
@@ -57,7 +85,15 @@ pub spec fn is_ledger_of(
       and years[i].opening == (if i == 0 { supply } else { years[i - 1].closing })
       and years[i].arrivals == due * refurbishment.success_rate.units / 1000
       and years[i].returned == years[i].issued * refurbishment.return_rate.units / 1000
+      and (delay > 0
+        or years[i].issued == 0
+        or years[i].issued <= years[i].opening + refurbishment.yield(years[i].issued - 1))
   }
+}
+
+// The boards that are refurbished from this many repairs, as the rule gives them.
+pub spec fn Refurbishment.yield(self, repairs: Int) -> Int {
+  repairs * @return_rate.units / 1000 * @success_rate.units / 1000
 }
 
 // Even the largest fleet, of 15 batches of 5,000,000, can't need more boards than this in a year.
@@ -79,17 +115,19 @@ pub fn ledger(supply: Count, demand: [Count], refurbishment: Refurbishment) -> L
 
   var years = List<StockYear>()
   for i, needed in demand {
-    invariant every year in years { year.returned <= most_needed }
+    invariant every year in years { year.issued <= most_needed }
     invariant if i > 0 { years[i - 1].closing <= supply + i * most_needed }
 
     opening = years.last()?.closing else supply
-    due = if i < refurbishment.turnaround {
+    repairs: Count = if refurbishment.turnaround == 0 {
+      refurbishment.repairs_from(opening, needed)
+    } else if i < refurbishment.turnaround {
       0
     } else {
-      years[i - refurbishment.turnaround].returned
+      years[i - refurbishment.turnaround].issued
     }
 
-    arrivals = whole_share(due, refurbishment.success_rate)
+    arrivals = refurbishment.boards_from(repairs)
     years.push(run_year(opening, arrivals, needed, refurbishment.return_rate))
   }
 
