@@ -33,6 +33,7 @@ pub fn setting(lever: Lever, scenario: Scenario) -> Text {
   match lever.unit {
     :tenths => "{position / 10}.{position % 10}%"
     :percent => "{position}%"
+    :years if position == 0 => "Under a year"
     :years => counted(position, "year")
   }
 }

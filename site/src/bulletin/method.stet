@@ -32,8 +32,16 @@ pub view Method() {
       </Topic>
       <Topic title="Refurbishment">
         "Of the boards that are replaced, {setting(:return_rate)} are sent back, and "
-        "{setting(:success_rate)} of those return to stock {setting(:turnaround)} later, as that "
-        "year begins. A repair that isn’t made sends nothing back, so a shortage feeds itself."
+        "{setting(:success_rate)} of those return to stock "
+        if plan.current.refurbishment.turnaround == 0 {
+          "in under a year. They arrive in the year that they’re sent back, and can be issued in "
+          "it. Each repair still needs a board on the shelf before its own comes back, and nothing "
+          "comes back from before {order_year}. "
+        } else {
+          "{setting(:turnaround)} later, as that year begins. At “Under a year”, they’d arrive in "
+          "the year that they’re sent back, and could be issued in it. "
+        }
+        "A repair that isn’t made sends nothing back, so a shortage feeds itself."
       </Topic>
       <Topic title="Unmet demand">
         "Stock never goes below zero. A repair that finds the shelf empty is counted as unmet in "

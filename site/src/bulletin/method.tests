@@ -11,6 +11,17 @@ test "the method quotes the assumptions as they stand" {
   expect topics[1].contains("0.6% of boilers up to 9 years old")
   expect topics[1].contains("for 5 years, and then stays at 9.0%.")
   expect topics[2].contains("70% are sent back, and 40% of those return to stock 2 years later")
+  expect topics[2].contains("At “Under a year”, they’d arrive in the year that they’re sent back")
+}
+
+test "the method describes refurbishment in under a year, when that's set" {
+  tab = open_tab("/")
+  tab.type("Back in stock after", "0")
+  topic = tab.texts(css("#method dd"))[2]
+  expect topic.contains(
+    "40% of those return to stock in under a year. They arrive in the year that they’re sent back"
+  )
+  expect topic.contains("before 2027. A repair that") and not topic.contains("year begins")
 }
 
 test "the note on rounding says how far out a year's demand can be" {

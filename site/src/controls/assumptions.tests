@@ -32,6 +32,16 @@ test "every slider can go to both of its ends" {
   expect tab.texts(css("#suggested-order")) == ["27,506 boards"]
 }
 
+test "the turnaround starts at 1 year, and has a step below that" {
+  tab = open_tab("/")
+  slider = "Back in stock after"
+  expect tab.value(slider) == "1" and tab.attribute(slider, "min") == "0"
+  tab.press_in(slider, "left")
+  expect tab.texts(css("aside label b")).last() == "Under a year"
+  expect tab.attribute(slider, "aria-valuetext") == "Under a year"
+  expect tab.texts(css("#suggested-order")) == ["45,549 boards"]
+}
+
 test "the sketches follow the sliders" {
   tab = open_tab("/")
   tab.type("Wear sets in after", "4")

@@ -13,7 +13,7 @@ pub table Lever | label: Str                        | least: Int | most: Int | u
   median_life   | "Half are retired after"          | 8          | 24        | :years
   return_rate   | "Failed boards sent back"         | 0          | 100       | :percent
   success_rate  | "Returns that can be refurbished" | 0          | 100       | :percent
-  turnaround    | "Back in stock after"             | 1          | 3         | :years
+  turnaround    | "Back in stock after"             | 0          | 3         | :years
 }
 
 pub fn Lever.position(self, scenario: Scenario) -> Int {
