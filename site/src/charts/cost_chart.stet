@@ -34,7 +34,7 @@ pub view CostChart() {
     <svg class="frame" role="img" aria-label="Expected cost against the size of the order">
       <Gridlines axis={@up} currency="£"/>
       for tick in @across.ticks() {
-        <ColumnLabel x={@across.position(F64(tick))} label={tick_label(tick)}/>
+        <ColumnLabel x={@across.position(F64(tick))} label={tick_label(tick, @across)}/>
       }
       <svg viewBox="0 0 100 100" preserveAspectRatio="none">
         <polyline points={@points.map(it => "{x(it).to_fixed(3)},{y(it).to_fixed(3)}").join(" ")}/>

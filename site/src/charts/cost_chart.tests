@@ -35,6 +35,14 @@ test "the line runs from no order to the axis's end, and is lowest at the best v
   expect points.max_by(it => it[1]) == [71.611, 82.388]
 }
 
+test "each axis writes its figures in one way" {
+  tab = open_tab("/")
+  enter(tab, "Stock on hand", "70000")
+  expect tab.texts(css("#figure-4 .tick")) == ["£0", "£0.5m", "£1.0m", "£1.5m"]
+  enter(tab, "Boards to order", "1,200,000")
+  expect tab.texts(css("#figure-4 .year")) == ["0", "0.5m", "1.0m", "1.5m"]
+}
+
 test "the axes reach her order however large it is, even when nothing else is worth trying" {
   tab = open_tab("/")
   enter(tab, "Stock on hand", "70000")

@@ -104,14 +104,16 @@ pub view Gridlines(axis: Axis, currency: Str = "") {
   for tick in axis.ticks() {
     y = 100.0 - axis.position(F64(tick))
     <line class="gridline" class.zero={tick == 0} x2="100%" y1="{y}%" y2="{y}%"/>
-    <text class="tick" x="-6" y="{y}%" dy="0.35em">"{currency}{tick_label(tick)}"</text>
+    <text class="tick" x="-6" y="{y}%" dy="0.35em">"{currency}{tick_label(tick, axis)}"</text>
   }
 }
 
-// Millions and above are shortened so that they fit in the margin.
-pub fn tick_label(tick: Int) -> Text {
-  if tick.abs() < 1_000_000 { return tick.with_commas() }
-  (unit, suffix) = large_unit(tick.abs())
+// An axis that reaches a million is shortened to fit the margin, all in its largest figure's unit.
+// It has few enough steps that one decimal place is exact.
+pub fn tick_label(tick: Int, axis: Axis) -> Text {
+  largest = max(-axis.low, axis.high)
+  if largest < 1_000_000 or tick == 0 { return tick.with_commas() }
+  (unit, suffix) = large_unit(largest)
   "{(F64(tick) / unit).to_fixed(1)}{suffix}"
 }
 
@@ -119,4 +121,16 @@ table large_unit(size: Int) -> (F64, Str) {
   0..1_000_000_000                 => (1e6, "m")
   1_000_000_000..1_000_000_000_000 => (1e9, "bn")
   else                             => (1e12, "tn")
+}
+
+test "the figures on one axis are written in one way" {
+  for (values, expected) in [
+    ([0, 800_000], "0 200,000 400,000 600,000 800,000"),
+    ([0, 900_000], "0 0.2m 0.4m 0.6m 0.8m 1.0m"),
+    ([-1_400_000, 300_000], "-1.5m -1.0m -0.5m 0 0.5m"),
+    ([0, 1_200_000_000], "0 0.5bn 1.0bn 1.5bn"),
+  ] {
+    axis = Axis.covering(values)
+    expect axis.ticks().map(it => tick_label(it, axis)).join(" ") == expected
+  }
 }
