@@ -24,6 +24,20 @@ test "on a laptop, the first screen has all three charts and every slider" {
   for box in boxes { expect box.y > 0.0 and box.y + box.height <= 850.0 }
 }
 
+test "the years under Figures 1 and 2 have room between them" {
+  set_time_limit(3m)
+  tab = open_tab("/")
+  for width in [360, 1280, 1366, 1440] {
+    tab.resize(width, 850)
+    for figure in 1..=2 {
+      labels = css("#figure-{figure} .year")
+      expect tab.texts(labels) == ["2012", "2018", "2024", "2030", "2036"]
+      boxes = tab.bounding_boxes(labels)
+      for i in 1..boxes.size { expect boxes[i].x - boxes[i - 1].x > 2.0 * boxes[i].width }
+    }
+  }
+}
+
 test "a tap on a chart picks its year" {
   tab = open_blank_tab()
   tab.add_touch_screen()

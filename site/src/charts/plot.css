@@ -18,7 +18,7 @@ text { fill: var(--muted-foreground); font-size: 0.72rem }
   .every-year text:nth-child(even) { display: none }
 }
 
-@container (width < 16rem) {
+@container (width < 18.5rem) {
   .every-third-year text:nth-child(even) { display: none }
 }
 
