@@ -100,6 +100,24 @@ pub proof fn costs_and_weights_change_no_boards(one: Projection, other: Projecti
   claim other.outcome_of(order).years == one.outcome_of(order).years
 }
 
+// With all else the same, the suggested order at "Under a year" is never larger than at 1 year.
+pub proof fn under_a_year_never_suggests_more(quick: Projection, slow: Projection) {
+  spec (workshop, slower) = (quick.scenario.refurbishment, slow.scenario.refurbishment)
+
+  require quick.scenario.fleet == slow.scenario.fleet
+    and quick.scenario.on_hand == slow.scenario.on_hand
+  require workshop.turnaround == 0 and slower.turnaround == 1
+  require workshop.return_rate == slower.return_rate
+    and workshop.success_rate == slower.success_rate
+
+  claim quick.suggested_order <= slow.suggested_order
+
+  sizing.under_a_year_never_takes_more(
+    quick.suggested_order, slow.suggested_order, quick.scenario.on_hand, quick.demand, workshop,
+    slower,
+  )
+}
+
 // If demand did follow past sales, the order from them would be the smallest that lasts.
 pub proof fn the_trend_order_just_covers_the_trend(projection: Projection, order: Count) {
   require order <= largest_order

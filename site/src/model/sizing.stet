@@ -27,6 +27,9 @@ pub fn smallest_order(on_hand: OnHand, demand: [Count], refurbishment: Refurbish
   var fall = 0, deepest = 0
   for i, needed in demand {
     invariant -i * most_needed <= fall <= deepest <= i * most_needed
+    invariant fall == fall_after(i, demand, refurbishment)
+    invariant every count in 0..=i { deepest_fall_in(count, demand, refurbishment) <= deepest }
+    invariant any count in 0..=i { deepest_fall_in(count, demand, refurbishment) == deepest }
 
     if refurbishment.turnaround == 0 {
       deepest = max(deepest, fall + refurbishment.stock_for(needed))
@@ -54,6 +57,42 @@ pub proof fn only_that_much_lasts(
   claim (every year in years { year.unmet == 0 }) == (order >= smallest)
 
   stock_follows_the_fall(years, demand.size, order + on_hand, demand, refurbishment)
+}
+
+// With all else the same, a turnaround of under a year never takes a larger order than 1 year does.
+pub proof fn under_a_year_never_takes_more(
+  quick_order: Count,
+  slow_order: Count,
+  on_hand: OnHand,
+  demand: [Count],
+  quick: Refurbishment,
+  slow: Refurbishment,
+) {
+  require quick.turnaround == 0 and slow.turnaround == 1
+  require quick.return_rate == slow.return_rate and quick.success_rate == slow.success_rate
+  require is_smallest_order(quick_order, on_hand, demand, quick)
+  require is_smallest_order(slow_order, on_hand, demand, slow)
+  claim quick_order <= slow_order
+
+  prove every count in 1..=demand.size {
+    deepest_fall_in(count, demand, quick) <= deepest_fall_in(count, demand, slow)
+  } by {
+    arrivals_are_a_year_ahead(count, demand, quick, slow)
+  }
+}
+
+proof fn arrivals_are_a_year_ahead(
+  count: Int,
+  demand: [Count],
+  quick: Refurbishment,
+  slow: Refurbishment,
+) {
+  require 1 <= count <= demand.size and quick.turnaround == 0 and slow.turnaround == 1
+  require quick.return_rate == slow.return_rate and quick.success_rate == slow.success_rate
+  claim fall_after(count, demand, quick) + quick.yield(demand[count - 1])
+    == fall_after(count, demand, slow)
+
+  if count > 1 { arrivals_are_a_year_ahead(count - 1, demand, quick, slow) }
 }
 
 // The refurbished boards that arrive in a year, if every repair is made.

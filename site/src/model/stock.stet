@@ -15,6 +15,8 @@ pub data Refurbishment { return_rate: Percent, success_rate: Percent, turnaround
 
 // The boards that are refurbished from one year's repairs.
 pub fn Refurbishment.boards_from(self, repairs: Count) -> Count {
+  claim result == @yield(repairs) and result <= repairs
+
   whole_share(whole_share(repairs, @return_rate), @success_rate)
 }
 
@@ -27,11 +29,21 @@ pub fn Refurbishment.stock_for(self, repairs: Count) -> Count {
 // The repairs that are made before the shelf is empty, if boards are refurbished within the year.
 // One board may go round millions of times, so this searches for the answer.
 fn Refurbishment.repairs_from(self, opening: Count, needed: Count) -> Count {
+  proved require needed <= most_needed
+  claim never panics
+  claim result <= needed
+  claim result == 0 or result <= opening + @yield(result - 1)
+  claim result <= opening + @yield(result)
+  claim result == needed or result == opening + @yield(result)
+
   if @stock_for(needed) <= opening { return needed }
   if opening == 0 { return 0 }
 
   var possible: Count = 0, too_many = needed
   while too_many - possible > 1 {
+    invariant possible < too_many <= needed
+    invariant @stock_for(possible) <= opening < @stock_for(too_many)
+
     middle = (possible + too_many) / 2
     if @stock_for(middle) <= opening { possible = middle } else { too_many = middle }
   }
@@ -134,7 +146,8 @@ pub fn ledger(supply: Count, demand: [Count], refurbishment: Refurbishment) -> L
   years
 }
 
-// By the end of any year, no more boards have been refurbished than had come back before it began.
+// By the end of any year, no more boards have been refurbished than have come back. If it takes a
+// year or more, they had all come back before that year began.
 pub proof fn nothing_is_refurbished_early(
   years: [StockYear],
   supply: Count,
@@ -143,9 +156,42 @@ pub proof fn nothing_is_refurbished_early(
   year: Size,
 ) {
   require is_ledger_of(years, supply, demand, refurbishment) and year < years.size
-  claim years[..year + 1].sum(it => it.arrivals) <= years[..year].sum(it => it.returned)
+
+  spec arrived = years[..year + 1].sum(it => it.arrivals)
+  claim arrived <= years[..year + 1].sum(it => it.returned)
+  claim if refurbishment.turnaround > 0 { arrived <= years[..year].sum(it => it.returned) }
 
   arrivals_trail_returns(years, refurbishment.turnaround, year + 1)
+}
+
+// Nor is a board refurbished early within a year. After any number of a year's repairs, the next is
+// made just if it's needed, and the opening stock and those earlier repairs have left it a board.
+pub proof fn repairs_go_on_until_the_shelf_is_empty(
+  years: [StockYear],
+  supply: Count,
+  demand: [Count],
+  refurbishment: Refurbishment,
+  year: Size,
+  made: Count,
+) {
+  require is_ledger_of(years, supply, demand, refurbishment) and year < years.size
+  require refurbishment.turnaround == 0 and made <= years[year].issued
+
+  spec on_shelf = years[year].opening + refurbishment.yield(made) - made
+  claim (made < years[year].issued) == (made < demand[year] and on_shelf > 0)
+
+  if made < years[year].issued {
+    no_repair_yields_more_than_a_board(refurbishment, made, years[year].issued - 1)
+  }
+}
+
+pub proof fn no_repair_yields_more_than_a_board(
+  refurbishment: Refurbishment,
+  fewer: Int,
+  more: Int,
+) {
+  require 0 <= fewer <= more
+  claim 0 <= refurbishment.yield(more) - refurbishment.yield(fewer) <= more - fewer
 }
 
 proof fn arrivals_trail_returns(years: [StockYear], delay: Turnaround, count: Int) {
