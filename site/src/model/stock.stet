@@ -179,19 +179,6 @@ pub proof fn repairs_go_on_until_the_shelf_is_empty(
 
   spec on_shelf = years[year].opening + refurbishment.yield(made) - made
   claim (made < years[year].issued) == (made < demand[year] and on_shelf > 0)
-
-  if made < years[year].issued {
-    no_repair_yields_more_than_a_board(refurbishment, made, years[year].issued - 1)
-  }
-}
-
-pub proof fn no_repair_yields_more_than_a_board(
-  refurbishment: Refurbishment,
-  fewer: Int,
-  more: Int,
-) {
-  require 0 <= fewer <= more
-  claim 0 <= refurbishment.yield(more) - refurbishment.yield(fewer) <= more - fewer
 }
 
 proof fn arrivals_trail_returns(years: [StockYear], delay: Turnaround, count: Int) {
