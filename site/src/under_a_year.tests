@@ -3,6 +3,9 @@ import test_tabs { BrowserTab, css, open_tab }
 import ./bulletin/rows { rows_of }
 import ./charts/reading { bar, key_of }
 import ./controls/typing { enter }
+import ./samples { heaviest, open_plan }
+import ./model/scenario
+import ./model/stock
 
 with test_tabs
 
@@ -75,6 +78,17 @@ test "with every board refurbished, one board lasts and none doesn't" {
   expect suggested(tab) == "1 board"
   enter(tab, "Boards to order", "0")
   expect tab.texts(css("#order dd")) == ["63,252", "0"]
+}
+
+test "the largest fleet can be served by one board that goes round and round" {
+  set_time_limit(3m)
+  var perfect = scenario.Scenario { ..heaviest, on_hand: 0, order: :suggested }
+  perfect.refurbishment = stock.Refurbishment { return_rate: 100, success_rate: 100, turnaround: 0 }
+  tab = open_plan(perfect, heaviest)
+  expect suggested(tab) == "1 board"
+  needed = perfect.fleet.demand(2027).with_commas()
+  expect rows_of(tab, "#ledger")[0]
+    == "2027 | 1 | {needed} | {needed} | 1 | {needed} | 0 | {needed}"
 }
 
 test "it's compared by its name, and is saved, reset, undone and swapped" {
