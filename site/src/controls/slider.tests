@@ -1,0 +1,84 @@
+import test_tabs { BrowserTab, css, open_blank_tab }
+import ../model/levers { Lever }
+import ./typing { enter }
+
+with test_tabs
+
+const wear = "Wear sets in after"
+const size = "Size of the order"
+
+fn open_phone() -> BrowserTab {
+  tab = open_blank_tab()
+  tab.add_touch_screen()
+  tab.resize(390, 844)
+  tab.visit("/")
+  tab
+}
+
+// How far along a slider the middle of its handle is, from 0 to 1.
+fn handle_at(tab: BrowserTab, slider: Str, position: Int? = none) -> F64 {
+  least = tab.attribute(slider, "min")?.to_float() else panic("a slider has two ends")
+  most = tab.attribute(slider, "max")?.to_float() else panic("a slider has two ends")
+  at = position.map(it => F64(it)) else (tab.value(slider).to_float() else panic("it's a number"))
+  width = tab.bounding_box(slider).width
+  (8.0 + (width - 16.0) * (at - least) / (most - least)) / width
+}
+
+// Touches a slider, moves by each of the steps in turn, and lifts. Returns true if that scrolled.
+fn swipe(tab: BrowserTab, slider: Str, along: F64, steps: [(F64, F64)]) -> Bool {
+  box = tab.bounding_box(slider)
+  var x = box.width * along, y = box.height / 2.0
+  tab.finger_down(slider, x, y)
+  top = tab.bounding_box(slider).y
+  for (right, down) in steps {
+    x += right
+    y += down
+    tab.finger_move(slider, x, y)
+  }
+
+  tab.finger_up()
+  tab.bounding_box(slider).y != top
+}
+
+const straight_up = [(0.0, -60.0)]
+
+test "a swipe up from any slider in the drawer scrolls it, and a drag sideways moves the slider" {
+  set_time_limit(3m)
+  tab = open_phone()
+  tab.tap(css("#drawer"))
+  for lever in Lever.all {
+    for along in [handle_at(tab, lever.label), 0.85] {
+      tab.scroll_by(css(".levers"), 0.0, -1000.0)
+      has_scrolled = swipe(tab, lever.label, along, straight_up)
+      expect tab.is_visible("Suggested: 47,607") and tab.is_disabled("Reset")
+
+      // The drawer may already be at its end when the last ones are in view.
+      expect has_scrolled or lever is :return_rate | :success_rate | :turnaround
+    }
+  }
+
+  tab.reload()
+  tab.tap(css("#drawer"))
+  expect tab.is_visible("Suggested: 47,607") and tab.is_disabled("Reset")
+
+  box = tab.bounding_box(wear)
+  tab.finger_down(wear, box.width * handle_at(tab, wear), box.height / 2.0)
+  tab.finger_move(wear, box.width * handle_at(tab, wear, position: 14), box.height / 2.0)
+  expect tab.is_visible("Suggested: 14,455")
+  tab.finger_up()
+  expect tab.value(wear) == "14" and tab.is_visible("Suggested: 14,455")
+}
+
+test "a swipe up from the order's slider scrolls the page, and keeps her order" {
+  set_time_limit(3m)
+  tab = open_phone()
+  expect swipe(tab, size, 0.2, straight_up)
+  expect tab.is_checked("The suggested order")
+  enter(tab, "Boards to order", "51,234")
+  expect swipe(tab, size, 0.2, straight_up)
+  for _ in 0..2 {
+    expect tab.value("Boards to order") == "51,234" and tab.value(size) == "51234"
+    expect tab.texts(css("#order dd")) == ["0", "3,627"]
+    tab.reload()
+  }
+}
