@@ -82,3 +82,74 @@ test "a swipe up from the order's slider scrolls the page, and keeps her order" 
     tab.reload()
   }
 }
+
+// A browser scrolls for each of these. They're straight, slanted, all but diagonal, begun with a
+// wobble, and bent sideways once the scrolling is under way.
+const scrolls: List<List<(F64, F64)>> = [
+  [(0.0, -60.0)],
+  [(0.0, 60.0)],
+  [(-35.0, 50.0)],
+  [(39.0, -40.0)],
+  [(-12.0, 0.0), (0.0, -60.0)],
+  [(0.0, 40.0), (90.0, 0.0)],
+]
+
+// This fails if the page gains a slider that isn't listed.
+fn sliders(tab: BrowserTab) -> List<Text> {
+  in_drawer = tab.count(css("aside input[type='range']"))
+  expect in_drawer == Lever.all.size and tab.count(css("input[type='range']")) == in_drawer + 1
+  Lever.all.map(it => Text(it.label)) + [size]
+}
+
+test "no swipe that scrolls changes the plan, wherever it starts on any slider" {
+  set_time_limit(5m)
+  steps = scrolls[each(0..6)]
+  tab = open_phone()
+
+  // On a tablet there's room to swipe down from every slider.
+  tab.resize(1300, 1000)
+  enter(tab, "Boards to order", "51234")
+  saved = tab.stored(:local, "plan")
+  for slider in sliders(tab) {
+    position = tab.value(slider)
+    for along in [handle_at(tab, slider), 0.8] {
+      tab.scroll_by(css("#order h3"), 0.0, -1000.0)
+      _ = swipe(tab, slider, along, steps)
+      expect tab.stored(:local, "plan") == saved and tab.value(slider) == position
+    }
+  }
+}
+
+test "a tap or a sideways drag still moves any slider, and so do the keys and the mouse after a scroll" {
+  set_time_limit(5m)
+  way = each("tap", "drag", "key", "mouse")
+  tab = open_phone()
+  tab.tap(css("#drawer"))
+  for slider in sliders(tab) {
+    _ = swipe(tab, slider, 0.5, straight_up)
+    saved = tab.stored(:local, "plan")
+    match way {
+      "tap" => _ = swipe(tab, slider, 0.995, [])
+      "drag" => {
+        start = handle_at(tab, slider)
+        _ = swipe(tab, slider, start, [(tab.bounding_box(slider).width * (1.0 - start), -20.0)])
+      }
+      "key" => tab.press_in(slider, "end")
+      else => {
+        tab.point_at(slider, tab.bounding_box(slider).width - 2.0, 8.0)
+        tab.pointer_down()
+        tab.pointer_up()
+      }
+    }
+
+    expect tab.value(slider) == tab.attribute(slider, "max")
+    expect tab.stored(:local, "plan") != saved
+  }
+}
+
+test "a touch that's interrupted before it has gone sideways changes nothing" {
+  tab = open_phone()
+  tab.finger_down(size, 40.0, 8.0)
+  tab.cancel_touch()
+  expect tab.is_checked("The suggested order") and tab.value(size) == "47607"
+}
