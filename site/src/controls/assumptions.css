@@ -7,7 +7,7 @@ h3 { font-size: 0.88rem }
 label { display: grid; grid-template-columns: 1fr auto; gap: 0 0.5rem; font-size: 0.82rem; font-weight: 400 }
 label span { grid-area: 1 / 1 }
 b { grid-area: 1 / 2; font-variant-numeric: tabular-nums }
-input { grid-column: 1 / -1; width: 100%; height: 1.4rem; min-height: 0; margin: 0 }
+label :global(input) { grid-column: 1 / -1; width: 100%; height: 1.4rem; min-height: 0; margin: 0 }
 
 @media (min-width: 56rem) {
   aside { position: sticky; top: 0.75rem; align-self: start; border-top: 3px solid var(--foreground) }
@@ -23,5 +23,5 @@ input { grid-column: 1 / -1; width: 100%; height: 1.4rem; min-height: 0; margin:
   aside:not(.open) .levers { display: none }
   header { order: 1 }
   h2 { display: none }
-  input { height: 2rem }
+  label :global(input) { height: 2rem }
 }

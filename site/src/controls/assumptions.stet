@@ -4,6 +4,7 @@ import ../model/levers { Lever }
 import ../plan
 import ../wording
 import ./age_curve { AgeCurve }
+import ./slider { Slider }
 
 // This is a column beside the charts, or on a narrow screen a drawer under them. It's never modal,
 // since the point of moving a slider is to watch the charts.
@@ -35,10 +36,10 @@ view Failures() {
   <section id="failures">
     <h3>"How failures rise with age"</h3>
     <AgeCurve label="Boards failing" tenths={rates}/>
-    <Slider lever={:early_rate}/>
-    <Slider lever={:wear_age}/>
-    <Slider lever={:wear_years}/>
-    <Slider lever={:worn_rate}/>
+    <LeverSlider lever={:early_rate}/>
+    <LeverSlider lever={:wear_age}/>
+    <LeverSlider lever={:wear_years}/>
+    <LeverSlider lever={:worn_rate}/>
   </section>
 }
 
@@ -49,34 +50,33 @@ view Retirement() {
   <section id="retirement">
     <h3>"How quickly boilers are retired"</h3>
     <AgeCurve label="Boilers still in service" tenths={shares}/>
-    <Slider lever={:median_life}/>
+    <LeverSlider lever={:median_life}/>
   </section>
 }
 
 view Refurbishment() {
   <section>
     <h3>"How many boards are refurbished"</h3>
-    <Slider lever={:return_rate}/>
-    <Slider lever={:success_rate}/>
-    <Slider lever={:turnaround}/>
+    <LeverSlider lever={:return_rate}/>
+    <LeverSlider lever={:success_rate}/>
+    <LeverSlider lever={:turnaround}/>
   </section>
 }
 
-view Slider(lever: Lever) {
+view LeverSlider(lever: Lever) {
   position = lever.position(plan.current)
   setting = wording.setting(lever, plan.current)
 
   <label>
     <span>{lever.label}</span>
     <b>{setting}</b>
-    <input
-      type="range"
+    <Slider
       aria-label={lever.label}
       aria-valuetext={setting}
       min={lever.least}
       max={lever.most}
-      value={position}
-      on.input={plan.move_lever(lever, value)}
+      position={position}
+      on.move={plan.move_lever(lever, value)}
     />
   </label>
 }

@@ -4,7 +4,7 @@ section { display: flex; flex-direction: column; justify-content: space-between;
 .on-hand { display: flex; align-items: center; justify-content: space-between; font-size: inherit; font-weight: 400 }
 .size { gap: 0; font-size: inherit; font-weight: 400 }
 b { padding-right: 0.55rem; text-align: end }
-input[type="range"] { width: 100%; margin: 0 }
+.size :global(input) { width: 100%; margin: 0 }
 
 dl { display: grid; grid-template-columns: 1fr 1fr; gap: 1rem; margin: 0 }
 dt { color: inherit; font-size: 0.85rem; font-weight: 700 }

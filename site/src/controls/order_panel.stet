@@ -7,6 +7,7 @@ import ../plan
 import ../wording
 import ./entry { Field, refuse }
 import ./pin { Pin }
+import ./slider { Slider }
 
 pub view OrderPanel() {
   // A click on the slider is heard before the field is left, and drops what was being typed.
@@ -67,7 +68,7 @@ pub view OrderPanel() {
     </div>
     <label class="size screen-only">
       "Size of the order"
-      <input type="range" min="0" max={@slider_end} value={@order} on.input={choose_own(value)}/>
+      <Slider min="0" max={@slider_end} position={@order} on.move={choose_own(value)}/>
     </label>
     <StockOnHand/>
     <Verdict/>
