@@ -213,3 +213,23 @@ test "the grid's refusal of one paste isn't left under a later paste by year" {
     tab.click("Undo")
   }
 }
+
+fn type_keys(tab: BrowserTab, text: Str) {
+  for key in text.chars { tab.press("{key}") }
+}
+
+test "Down or Up finishes a cell, so the next figure goes in the next row" {
+  set_time_limit(3m)
+  (key, row, line, order) = each(
+    ("down", 8, "2020\t600\t990", "31,645 boards"),
+    ("up", 6, "2018\t600\t521", "31,462 boards"),
+  )
+  tab = open_tab("/")
+  tab.click(cell("41,200"))
+  type_keys(tab, "500")
+  tab.press(key)
+  type_keys(tab, "600")
+  tab.press("enter")
+  expect entered(tab)[7] == "2019\t500\t809" and entered(tab)[row] == line
+  expect tab.texts(css("#suggested-order")) == [order]
+}
