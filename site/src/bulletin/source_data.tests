@@ -233,3 +233,44 @@ test "Down or Up finishes a cell, so the next figure goes in the next row" {
   expect entered(tab)[7] == "2019\t500\t809" and entered(tab)[row] == line
   expect tab.texts(css("#suggested-order")) == [order]
 }
+
+// Each key that finishes a cell, and how many rows it moves.
+const finishing_keys = [("down", 1), ("enter", 1), ("shift+down", 1), ("up", -1), ("shift+up", -1)]
+
+test "figures that are typed up and down a column each go in their own cell, even at its ends" {
+  set_time_limit(5m)
+  (start, first_row, column) = each(("2,400", 0, 1), ("809", 7, 2), ("2,800", 14, 1))
+  tab = open_tab("/")
+  var expected = entered(tab).map(line => line.split('\t').list().map(it => Text(it)))
+  var row = first_row
+  tab.click(cell(start))
+  for i, (key, rows) in finishing_keys[..] + finishing_keys.reversed() {
+    figure = "{70 + i}"
+    type_keys(tab, figure)
+    tab.press(key)
+    expected[row][column] = figure
+    row = (row + rows).clamp(0, 14)
+    expect entered(tab) == expected.map(it => it.join("\t"))
+  }
+}
+
+test "every key that finishes a cell refuses a bad figure alike, and leaves it open to be mended" {
+  set_time_limit(3m)
+  (key, _) = finishing_keys[each(0..5)]
+  tab = open_tab("/")
+  tab.click(cell("41,200"))
+  type_keys(tab, "5x")
+  tab.press(key)
+  expect tab.value(css("#source input")) == "5x" and tab.is_focused(css("#source input"))
+  expect tab.is_visible("Installed: must be a whole number from 0 to 5,000,000")
+  expect tab.texts(css("#suggested-order")) == ["47,607 boards"]
+  for mend in ["backspace", "0", "enter"] { tab.press(mend) }
+  expect entered(tab)[7] == "2019\t50\t809"
+}
+
+test "Left and Right move within a cell's text" {
+  tab = open_tab("/")
+  tab.click(cell("41,200"))
+  for key in ["1", "3", "left", "2", "right", "4", "enter"] { tab.press(key) }
+  expect entered(tab)[7] == "2019\t1,234\t809"
+}
