@@ -60,6 +60,12 @@ pub view SourceData() {
     }, capture: true)
   }
 
+  // The grid finishes a cell and moves down for Enter, and up for Shift and Enter.
+  fn finish_on_arrow(event: KeyEvent) {
+    if event.key is not "ArrowDown" | "ArrowUp" { return }
+    @cursor.press_in_editor(KeyEvent { ..event, key: "Enter", shift: event.key == "ArrowUp" })
+  }
+
   <section id="source">
     <h2>"Source data"</h2>
     <div class="columns">
@@ -91,6 +97,11 @@ pub view SourceData() {
               "modeled" => <span class="muted">{row.modeled.with_commas()}</span>
               else => "{with_commas(@table.cell_text(row, field))}"
             }
+          }
+          view editor(editing) {
+            <div class="editor" on.keydown={finish_on_arrow(event)}>
+              <grid.Editor cursor={@cursor} editing={editing}/>
+            </div>
           }
         </grid.Grid>
       </div>
