@@ -13,6 +13,7 @@ import ./charts/demand_chart { DemandChart }
 import ./charts/fleet_chart { FleetChart }
 import ./charts/stock_chart { StockChart }
 import ./controls/assumptions { Assumptions }
+import ./controls/clicks { keep_clicks_on_target }
 import ./controls/order_panel { OrderPanel }
 import ./controls/pin { Pin }
 import ./model/pinning { Plan }
@@ -32,7 +33,7 @@ claim never uses Plan.swap except [Pin]
 
 view Page() {
   <Masthead/>
-  <main>
+  <main on.mount={keep_clicks_on_target()}>
     <Assumptions/>
     <div class="report">
       if plan.is_unreadable {

@@ -38,14 +38,27 @@ pub view Slider(position: Int, on.move: Int, ...input) {
   }
 
   fn lift() {
-    if @finger is :undecided(_, _, some(tapped)) and not @has_landed_on_scroll { on.move(tapped) }
+    if @finger is :undecided(_, _, some(tapped)) and not @has_landed_on_scroll {
+      move_by_finger(tapped)
+    }
+
     @finger = :absent
+  }
+
+  // Unlike the mouse, a finger leaves the focus in a field, whose entry then wouldn't be taken.
+  fn move_by_finger(next: Int) {
+    if document.query_selector("input:read-write:focus")?.as<HTMLElement>() is some(field) {
+      field.blur()
+    }
+
+    on.move(next)
   }
 
   // Unless `on.move` changes the position, the handle goes back to it.
   fn hear(next: Int) {
     match @finger {
-      :absent | :dragging => on.move(next)
+      :absent => on.move(next)
+      :dragging => move_by_finger(next)
       :undecided(x, y, _) => @finger = :undecided(x, y, next)
       :scrolling => {}
     }
