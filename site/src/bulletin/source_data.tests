@@ -274,3 +274,37 @@ test "Left and Right move within a cell's text" {
   for key in ["1", "3", "left", "2", "right", "4", "enter"] { tab.press(key) }
   expect entered(tab)[7] == "2019\t1,234\t809"
 }
+
+// `paste` goes straight to its target, while Ctrl+V leaves the browser to choose who hears of it.
+// Those keys use the browser's real clipboard, which only a copy from a field can fill.
+fn copy_line(tab: BrowserTab, line: Str) {
+  field = "Cost of a board ordered"
+  tab.type(field, "")
+  tab.paste(field, line)
+  tab.press("ctrl+a")
+  tab.press("ctrl+c")
+  tab.type(field, "£40")
+}
+
+fn select_first_word(tab: BrowserTab, target: Str) {
+  tab.point_at(target, 8.0, 10.0)
+  tab.double_click(target)
+}
+
+test "a paste works while the suggested order is still selected" {
+  tab = open_tab("/")
+  copy_line(tab, "60000")
+  select_first_word(tab, css("#suggested-order"))
+  tab.click(cell("41,200"))
+  tab.press("ctrl+v")
+  expect tab.texts(css("#suggested-order")) == ["51,565 boards"]
+}
+
+test "rows are pasted by year while a word beside the grid is still selected, and can be undone" {
+  tab = open_tab("/")
+  select_first_word(tab, css("#fit"))
+  paste_onto(tab, "2012", "2019\t60000\n2020\t50000")
+  expect tab.texts(css("#suggested-order")) == ["53,829 boards"]
+  tab.click("Undo")
+  expect tab.texts(css("#suggested-order")) == ["47,607 boards"]
+}
