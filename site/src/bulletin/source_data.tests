@@ -308,3 +308,42 @@ test "rows are pasted by year while a word beside the grid is still selected, an
   tab.click("Undo")
   expect tab.texts(css("#suggested-order")) == ["47,607 boards"]
 }
+
+test "a paste goes to whatever has the focus, and nowhere else, whatever was selected before" {
+  set_time_limit(5m)
+  selected = each(css("h1"), css("#fit"), css("#source [role='status']"), "Boards to order")
+  tab = open_tab("/")
+  var expected = entered(tab)
+
+  // Each is what's clicked, what's pasted, and the row of the source data that it should give.
+  for (target, line, row) in [
+    (cell("2,400"), "7\t8", "2012\t7\t8"),
+    (cell("2026"), "2013\t9", "2013\t9\t41"),
+    (css("#batches button:first-child"), "2014\t5", ""),
+    ("Stock on hand", "123", ""),
+  ] {
+    // This gives the line under the grid some words, and leaves the cursor in the Year column.
+    paste_onto(tab, "5,600", "many")
+    tab.press("left")
+
+    copy_line(tab, line)
+    select_first_word(tab, selected)
+    tab.click(target)
+    tab.press("ctrl+v")
+    if row.first_bytes(4).to_int() is some(year) { expected[year - 2012] = row }
+    expect entered(tab) == expected
+  }
+
+  expect tab.value("Stock on hand").contains("123")
+}
+
+test "a paste into a cell that's being typed in goes into its text" {
+  tab = open_tab("/")
+  copy_line(tab, "0000")
+  select_first_word(tab, css("#fit"))
+  tab.click(cell("41,200"))
+  tab.press("6")
+  tab.press("ctrl+v")
+  expect tab.value(css("#source input")) == "60000"
+  expect tab.texts(css("#suggested-order")) == ["47,607 boards"]
+}
