@@ -50,15 +50,25 @@ pub view SourceData() {
     },
   )
 
-  // The grid pastes by position, and would do so before any handler of ours that doesn't capture.
-  fn take_pastes_by_year(wrapper: HTMLElement) {
-    wrapper.on_paste(event => {
-      if @cursor.block?.left != 0 { return }
+  // A browser sends a paste to any text that's selected, and not to the focus, so this listens to
+  // the whole page. It captures, or the grid would paste by position first.
+  fn take_pastes() {
+    document.on_paste(event => {
+      if document.query_selector("#source :focus:not(input)") is none { return }
       event.prevent_default()
       event.stop_propagation()
-      @outdated_news = @cursor.news
-      plan.paste_by_year(clipboard_text.read(event.clipboard_data?.get_data("text/plain") else ""))
+      paste(event.clipboard_data?.get_data("text/plain") else "")
     }, capture: true)
+  }
+
+  fn paste(text: Str) {
+    if @cursor.block?.left == 0 {
+      @outdated_news = @cursor.news
+      plan.paste_by_year(clipboard_text.read(text))
+    } else {
+      @outdated_news = none
+      @cursor.paste(TextEvent { text })
+    }
   }
 
   // The grid finishes a cell and moves down for Enter, and up for Shift and Enter.
@@ -87,8 +97,7 @@ pub view SourceData() {
       </div>
       <div
         class.outdated={@outdated_news == @cursor.news}
-        on.mount={take_pastes_by_year(element)}
-        on.paste={@outdated_news = none}
+        on.mount={take_pastes()}
         on.keydown={if event.key is "c" | "Delete" | "Backspace" { @outdated_news = none }}
       >
         <grid.Grid table={@table} cursor={@cursor} label="Source data" class="past-years">
