@@ -1,4 +1,4 @@
-import test_tabs { BrowserTab, css, open_tab }
+import test_tabs { BrowserTab, css, open_tab, wait }
 import ../charts/reading { bar, key_of }
 import ./typing { enter }
 
@@ -195,4 +195,37 @@ test "the best value follows the assumptions, and outlasts a reload" {
   tab.reload()
   tab.type("Wear sets in after", "9")
   expect tab.is_checked("Best value") and tab.value("Boards to order") == "57,289"
+}
+
+fn open_with_own_order_dropped() -> BrowserTab {
+  tab = open_tab("/")
+  enter_order(tab, "51,234")
+  tab.click("Best value")
+  expect tab.value("Boards to order") == "57,289" and tab.is_visible("Undo")
+  tab
+}
+
+test "choosing her own figure again brings it back, and ends the offer of Undo" {
+  tab = open_with_own_order_dropped()
+  tab.click("My own figure")
+  expect tab.value("Boards to order") == "51,234" and not tab.is_visible("Undo")
+  tab.press("up")
+  expect tab.is_checked("Best value")
+  tab.press("down")
+  expect tab.value("Boards to order") == "51,234" and not tab.is_visible("Undo")
+}
+
+test "the order that's shown becomes hers once the Undo has gone, or if she enters it" {
+  set_time_limit(3m)
+  tab = open_with_own_order_dropped()
+  if each(true, false) {
+    wait(11s)
+    expect not tab.is_visible("Undo")
+    tab.click("My own figure")
+  } else {
+    tab.press_in("Boards to order", "enter")
+  }
+
+  expect tab.is_checked("My own figure") and tab.value("Boards to order") == "57,289"
+  expect not tab.is_visible("Undo")
 }
