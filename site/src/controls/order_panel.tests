@@ -229,3 +229,45 @@ test "the order that's shown becomes hers once the Undo has gone, or if she ente
   expect tab.is_checked("My own figure") and tab.value("Boards to order") == "57,289"
   expect not tab.is_visible("Undo")
 }
+
+test "whatever she does meanwhile, her own figure comes back just if its Undo is still on offer" {
+  set_time_limit(5m)
+  tab = open_tab("/")
+  tab.click("Pin this scenario")
+  for step in each(
+    ["The suggested order", "Past sales, extended", "slider", "bad entry"],
+    ["Swap with pinned", "Unpin", "Pin this scenario", "Reset"],
+    ["dismiss", "reload", "another tab", "entry"],
+  ) {
+    enter_order(tab, "51234")
+    tab.click("Best value")
+    match step {
+      "slider" => tab.type("Wear sets in after", "7")
+      "bad entry" => enter_order(tab, "lots")
+      "dismiss" => tab.click("Dismiss")
+      "reload" => tab.reload()
+      "another tab" => open_tab("/").type("Wear sets in after", "7")
+      "entry" => {
+        enter_order(tab, "40000")
+        tab.click("Best value")
+      }
+      else => tab.click(step)
+    }
+
+    offer = css(".toast", showing: "Your own figure of")
+    on_offer = tab.texts(offer).first().map(it => Text(it.words().list()[4]))
+    expected = on_offer else tab.value("Boards to order")
+    tab.click("My own figure")
+    expect tab.value("Boards to order") == expected and tab.count(offer) == 0
+    tab.reload()
+    expect tab.is_checked("My own figure") and tab.value("Boards to order") == expected
+  }
+}
+
+test "her own figure doesn't come back into a plan that another tab has saved unheard" {
+  tab = open_with_own_order_dropped()
+  theirs = (tab.stored(:local, "plan") else "").replace(`"wear_age":9`, `"wear_age":8`)
+  tab.store(:local, "plan", theirs, is_heard: false)
+  tab.click("My own figure")
+  expect tab.value("Wear sets in after") == "8" and tab.value("Boards to order") == "57,289"
+}
