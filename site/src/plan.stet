@@ -57,10 +57,21 @@ pub fn choose_order(order: OrderChoice) {
   }
 }
 
+// Her dropped figure comes back if it's still on offer. Otherwise she takes the one that's shown.
+pub fn return_to_own_order(shown: OwnOrder) {
+  // Another tab's change ends the offer, and the news of it can come late.
+  @saved.read_again()
+  dropped = if offer_own_order.running { @dropped_order } else { none }
+  choose_order(:own(dropped else shown))
+}
+
+var dropped_order: OwnOrder? = none
+
 // This stays on offer while she tries the other orders, but not once she has a new figure.
 action offer_own_order(count: OwnOrder) {
   restart if running
 
+  @dropped_order = count
   if await offer_undo("Your own figure of {boards(count)} was dropped.") {
     change_current(it => it.order = :own(count))
   }
@@ -165,4 +176,7 @@ fn offer_undo(notice: Str) -> Bool {
 
 // After a swap or another tab's change, an Undo that's still on offer would overwrite the wrong
 // scenario.
-fn withdraw_undo() { @withdrawals += 1 }
+fn withdraw_undo() {
+  @withdrawals += 1
+  @dropped_order = none
+}

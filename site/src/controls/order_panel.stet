@@ -100,7 +100,13 @@ view Choice(choice: OrderChoice, label: Str) {
       type="radio"
       name="order"
       checked={plan.current.order == choice}
-      on.change={plan.choose_order(choice)}
+      on.change={
+        if choice is :own(shown) {
+          plan.return_to_own_order(shown)
+        } else {
+          plan.choose_order(choice)
+        }
+      }
     />
     {label}
   </label>
