@@ -11,5 +11,3 @@ section :global([role="grid"]:hover) { scroll-margin-block: 100vh }
 }
 
 .outdated :global([role="status"]) { visibility: hidden }
-
-.editor { display: contents }

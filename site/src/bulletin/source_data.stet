@@ -98,7 +98,10 @@ pub view SourceData() {
       <div
         class.outdated={@outdated_news == @cursor.news}
         on.mount={take_pastes()}
-        on.keydown={if event.key is "c" | "Delete" | "Backspace" { @outdated_news = none }}
+        on.keydown={
+          if event.key is "c" | "Delete" | "Backspace" { @outdated_news = none }
+          if event.in_text_field { finish_on_arrow(event) }
+        }
       >
         <grid.Grid table={@table} cursor={@cursor} label="Source data" class="past-years">
           view cell(row, field) {
@@ -107,11 +110,6 @@ pub view SourceData() {
               "modeled" => <span class="muted">{row.modeled.with_commas()}</span>
               else => "{with_commas(@table.cell_text(row, field))}"
             }
-          }
-          view editor(editing) {
-            <div class="editor" on.keydown={finish_on_arrow(event)}>
-              <grid.Editor cursor={@cursor} editing={editing}/>
-            </div>
           }
         </grid.Grid>
       </div>
