@@ -114,3 +114,26 @@ test "a press on another cell finishes an edit, and the grid stays under the poi
     }
   }
 }
+
+test "a finger on another cell keeps the figure being typed: a tap takes it, and a swipe leaves it" {
+  set_time_limit(5m)
+  (opening, is_swipe) = (each("tap", "mouse"), each(false, true))
+  tab = open_blank_tab()
+  tab.add_touch_screen()
+  tab.resize(390, 844)
+  tab.visit("/")
+  (edited, other) = (css("#source td", text: "41,200"), css("#source td", text: "521"))
+  if opening == "tap" { tab.tap(edited) } else { tab.click(edited) }
+  for key in ["6", "0", "0", "0", "0"] { tab.press(key) }
+  if is_swipe {
+    tab.finger_down(other, 20.0, 10.0)
+    tab.finger_move(other, 20.0, -60.0)
+    tab.finger_up()
+    expect tab.texts(css("#suggested-order")) == ["47,607 boards"]
+    expect tab.value(css("#source input")) == "60000"
+  }
+
+  tab.tap(other)
+  expect tab.texts(css("#suggested-order")) == ["51,565 boards"]
+  expect tab.texts(css("#source td[aria-selected='true']")) == ["521"]
+}
