@@ -95,9 +95,11 @@ pub view SourceData() {
           "about the future, though, while few boards have had time to wear."
         </p>
       </div>
+      // A tap leaves the grid dragging, and the next touch would then drop the figure being typed.
       <div
         class.outdated={@outdated_news == @cursor.news}
         on.mount={take_pastes()}
+        on.mouseup={@cursor.end_drag()}
         on.keydown={
           if event.key is "c" | "Delete" | "Backspace" { @outdated_news = none }
           if event.in_text_field { finish_on_arrow(event) }
