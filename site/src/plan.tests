@@ -219,6 +219,28 @@ test "every step that throws the planner's figures away can be undone exactly" {
   expect saved_plan(tab) == before
 }
 
+test "a second pin or unpin, or a second paste, ends the Undo of the one before" {
+  set_time_limit(3m)
+  (tab, _, _) = open_sample(0)
+  (first, second) =
+    each(("Pin this scenario", "Unpin"), ("Unpin", "Pin this scenario"), ("paste", "paste"))
+  if first == "paste" { paste_over_all(tab) } else { tab.click(first) }
+  between = saved_plan(tab)
+  if second == "paste" {
+    tab.paste(css("#source [role='grid']"), "1\t2")
+  } else {
+    tab.click(second)
+  }
+
+  // A pin that replaces nothing has no Undo of its own.
+  if first != "Unpin" {
+    tab.click("Undo")
+    expect saved_plan(tab) == between
+  }
+
+  expect not tab.is_visible("Undo")
+}
+
 test "a reset and a later paste can both be undone, in either order" {
   set_time_limit(3m)
   (tab, _, _) = open_sample(0)
