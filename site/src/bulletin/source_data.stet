@@ -45,7 +45,7 @@ pub view SourceData() {
     can_edit: (_, field) => field is "installed" | "sold",
     on.edit: {
       @outdated_news = none
-      hold_pressed_grid_still()
+      hold_pressed_cell_still()
       plan.correct(corrections_in(value))
     },
   )
@@ -119,12 +119,12 @@ pub view SourceData() {
   </section>
 }
 
-// A press on another cell finishes an edit, which can reflow the text above. If the grid moved, it
-// would take that for a drag, and the second half of a double click would land on another year.
-action hold_pressed_grid_still() {
+// A press on another cell finishes an edit, which can reflow what's above. If the cell moved, the
+// grid would take that for a drag, and the second half of a double click could hit another year.
+action hold_pressed_cell_still() {
   restart if running
 
-  pressed = document.query_selector("#source [role='grid']:active") else return
+  pressed = document.query_selector("#source td:active") else return
   top = pressed.get_bounding_client_rect().top
   await next_draw()
   window.scroll_by(0.0, pressed.get_bounding_client_rect().top - top)
