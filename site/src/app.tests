@@ -1,4 +1,5 @@
 import test_tabs { css, open_blank_tab, open_tab }
+import ./helpers { cell }
 import ./samples { open_sample }
 
 with test_tabs
@@ -60,8 +61,7 @@ test "on a narrow screen, the drawer doesn't hide the source data's current cell
   tab.focus("Download as CSV")
   tab.press("tab")
   for _ in 0..14 { tab.press("down") }
-  expect not tab.bounding_box(css("#source td", text: "2026"))
-    .overlaps(tab.bounding_box(css("aside")))
+  expect not tab.bounding_box(cell("2026")).overlaps(tab.bounding_box(css("aside")))
 }
 
 test "whatever Tab reaches can be seen above the drawer, whether that's open or shut" {

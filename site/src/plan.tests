@@ -1,7 +1,7 @@
 import json
 import test_tabs { BrowserTab, css, open_tab }
 import ./charts/reading { dot }
-import ./controls/typing { enter }
+import ./helpers { cell, enter, paste, paste_onto, suggested }
 import ./samples { open_sample }
 
 with test_tabs
@@ -33,7 +33,7 @@ test "a saved plan that breaks the rules is set aside" {
   expect text.contains(good)
   tab.store(:local, "plan", text.replace(good, bad))
   tab.reload()
-  expect tab.texts(css("#suggested-order")) == ["47,607 boards"]
+  expect suggested(tab) == "47,607 boards"
 }
 
 test "Reset keeps the pinned scenario, and can be undone" {
@@ -91,8 +91,7 @@ test "the pinned scenario is just as it was after every kind of edit, a reset an
 
   for lever in Lever.all { tab.type(lever.label, "{lever.most}") }
   tab.click("Past sales, extended")
-  tab.click(css("#source td", text: "2,400"))
-  tab.paste(css("#source [role='grid']"), "900\t80\n".repeat(15))
+  paste_onto(tab, "2,400", "900\t80\n".repeat(15))
   expect tab.is_visible("900 installed in 2026")
   tab.click("Reset")
   tab.click("Undo")
@@ -194,10 +193,11 @@ test "when the storage is full, the page says so, and Undo still has the unsaved
   expect tab.value(wear) == "5"
 }
 
+// A paste by position, over every figure of the source data.
 fn paste_over_all(tab: BrowserTab) {
-  tab.click(css("#source td", text: "2012"))
+  tab.click(cell("2012"))
   tab.press("right")
-  tab.paste(css("#source [role='grid']"), "901\t81\n".repeat(15))
+  paste(tab, "901\t81\n".repeat(15))
 }
 
 test "every step that throws the planner's figures away can be undone exactly" {
@@ -226,11 +226,7 @@ test "a second pin or unpin, or a second paste, ends the Undo of the one before"
     each(("Pin this scenario", "Unpin"), ("Unpin", "Pin this scenario"), ("paste", "paste"))
   if first == "paste" { paste_over_all(tab) } else { tab.click(first) }
   between = saved_plan(tab)
-  if second == "paste" {
-    tab.paste(css("#source [role='grid']"), "1\t2")
-  } else {
-    tab.click(second)
-  }
+  if second == "paste" { paste(tab, "1\t2") } else { tab.click(second) }
 
   // A pin that replaces nothing has no Undo of its own.
   if first != "Unpin" {

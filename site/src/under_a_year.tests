@@ -1,8 +1,7 @@
 // Refurbishment in under a year, as each part of the page shows it.
 import test_tabs { BrowserTab, css, open_tab }
-import ./bulletin/rows { rows_of }
 import ./charts/reading { bar, key_of }
-import ./controls/typing { enter }
+import ./helpers { enter, enter_order, rows_of, suggested, verdict }
 import ./samples { heaviest, open_plan }
 import ./model/scenario
 import ./model/stock
@@ -16,8 +15,6 @@ fn open_under_a_year() -> BrowserTab {
   tab.type(turnaround, "0")
   tab
 }
-
-fn suggested(tab: BrowserTab) -> Text { tab.texts(css("#suggested-order"))[0] }
 
 test "each year has its own arrivals, in the ledger, its download and the stock chart" {
   set_time_limit(3m)
@@ -40,10 +37,10 @@ test "each year has its own arrivals, in the ledger, its download and the stock 
 test "her own order lasts or runs short, and a short year only refurbishes what it issued" {
   set_time_limit(3m)
   tab = open_under_a_year()
-  enter(tab, "Boards to order", "47607")
-  expect tab.texts(css("#order dd")) == ["0", "2,058"]
-  enter(tab, "Boards to order", "45000")
-  expect tab.texts(css("#order dd")) == ["762", "0"]
+  enter_order(tab, "47607")
+  expect verdict(tab) == ["0", "2,058"]
+  enter_order(tab, "45000")
+  expect verdict(tab) == ["762", "0"]
   expect rows_of(tab, "#ledger")[9] == "2036 | 4,746 | 1,845 | 6,591 | 0 | 7,353 | 762 | 4,613"
 }
 
@@ -76,8 +73,8 @@ test "with every board refurbished, one board lasts and none doesn't" {
   tab.type("Failed boards sent back", "100")
   tab.type("Returns that can be refurbished", "100")
   expect suggested(tab) == "1 board"
-  enter(tab, "Boards to order", "0")
-  expect tab.texts(css("#order dd")) == ["63,252", "0"]
+  enter_order(tab, "0")
+  expect verdict(tab) == ["63,252", "0"]
 }
 
 test "the largest fleet can be served by one board that goes round and round" {

@@ -1,9 +1,8 @@
 import random
 import test_tabs { css, open_tab }
-import ../controls/typing { enter }
+import ../helpers { cell, enter, paste, paste_onto, rows_of }
 import ../model/scenario { principal }
 import ../samples { open_plan, heaviest }
-import ./rows { rows_of }
 
 with test_tabs
 
@@ -43,8 +42,7 @@ test "an order can run short and still leave boards over, when refurbished ones 
 test "boilers that are moved between years are listed under their unchanged total" {
   tab = open_tab("/")
   tab.click("Pin this scenario")
-  tab.click(css("#source td", text: "2,400"))
-  tab.paste(css("#source [role='grid']"), "3600\n2400")
+  paste_onto(tab, "2,400", "3600\n2400")
   rows = rows_of(tab, "#differences")
   expect rows[1] == "Suggested order | 47,607 | 47,574 | −33"
   expect rows[6..] == [
@@ -59,7 +57,7 @@ test "whichever figures of the source data change, just those are listed, oldest
   tab = open_tab("/")
   tab.click("Pin this scenario")
   pinned = tab.texts(css("#source td:is(:nth-child(2), :nth-child(3))"))
-  tab.click(css("#source td", text: "2,400"))
+  tab.click(cell("2,400"))
   var rng = random.new(1)
   for odds in [1, 2, 2, 3, 5, 8, 15, 30] {
     var current = copy pinned
@@ -67,7 +65,7 @@ test "whichever figures of the source data change, just those are listed, oldest
       if rng.below(odds) == 0 { figure = rng.below(50_000).with_commas() }
     }
 
-    tab.paste(css("#source [role='grid']"), current.chunks(2).map(it => it.join("\t")).join("\n"))
+    paste(tab, current.chunks(2).map(it => it.join("\t")).join("\n"))
     var expected = List<Text>()
     for column, (total, label) in [("Boilers installed", "Installed"), ("Boards sold", "Sold")] {
       for at in column..30 by 2 {

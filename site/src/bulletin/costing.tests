@@ -1,7 +1,6 @@
 import test_tabs { css, open_tab }
-import ../controls/typing { enter }
+import ../helpers { enter, enter_order, rows_of, three_orders }
 import ../model/weights { all_futures }
-import ./rows { rows_of }
 
 with test_tabs
 
@@ -13,7 +12,7 @@ test "the table gives what's expected of three orders, and of her own once that'
     "From past sales | 24,186 | £8,678,837 | 0% | 29,678 | 0",
     "Best value order | 57,289 | £3,522,381 | 80% | 1,269 | 10,723",
   ]
-  enter(tab, "Boards to order", "50000")
+  enter_order(tab, "50000")
   expect rows_of(tab, "#orders")[3..]
     == ["Your own figure | 50,000 | £3,855,994 | 60% | 4,339 | 6,164"]
   expect tab.has_text(css("#costing"), "Only these orders are tried")
@@ -38,11 +37,11 @@ test "the costs move the best value, and never the suggested order" {
     == "Best value order | 49,450 | £3,291,572 | 60% | 4,609 | 5,834"
   for (price, best) in [("£1,000", "66,825"), ("30", "0")] {
     enter(tab, "Cost of an unmet repair", price)
-    expect tab.texts(css("#order b")) == ["47,607", "24,186", best]
+    expect three_orders(tab) == ["47,607", "24,186", best]
   }
 
   for cost in Cost.all { enter(tab, cost.label, "0") }
-  expect tab.texts(css("#order b")) == ["47,607", "24,186", "0"]
+  expect three_orders(tab) == ["47,607", "24,186", "0"]
 }
 
 // Each is a field, its new price, and what the suggested order is then expected to cost.
@@ -82,7 +81,7 @@ test "the largest stock, costs, weights and order are still exact to the pound" 
   enter(tab, "Stock on hand", "5,000,000")
   for cost in Cost.all { enter(tab, cost.label, "£10,000") }
   for future in all_futures { enter(tab, wording.weight_label(future), "10") }
-  enter(tab, "Boards to order", "999,999,999")
+  enter_order(tab, "999,999,999")
   rows = rows_of(tab, "#orders")
   expect rows[2].starts_with("Best value order | 0 |")
   expect rows[3]

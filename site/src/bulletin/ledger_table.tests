@@ -1,6 +1,5 @@
 import test_tabs { css, open_tab }
-import ../controls/typing { enter }
-import ./rows { rows_of }
+import ../helpers { enter, rows_of }
 
 with test_tabs
 

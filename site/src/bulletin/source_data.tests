@@ -1,16 +1,8 @@
 import random
 import test_tabs { BrowserTab, css, open_tab }
-import ./rows { rows_of }
+import ../helpers { cell, paste, paste_onto, retype, rows_of, suggested, three_orders }
 
 with test_tabs
-
-fn cell(text: Str) -> Text { css("#source td", text: text) }
-
-fn retype(tab: BrowserTab, was: Str, now: Str) {
-  tab.double_click(cell(was))
-  tab.type(css("#source input"), now)
-  tab.press("enter")
-}
 
 test "past sales are listed beside what the model would have needed" {
   tab = open_tab("/")
@@ -23,7 +15,7 @@ test "an edited installation changes the order, and not the pinned scenario" {
   tab = open_tab("/")
   tab.click("Pin this scenario")
   retype(tab, "41,200", "60000")
-  expect tab.texts(css("#suggested-order")) == ["51,565 boards"]
+  expect suggested(tab) == "51,565 boards"
   expect tab.is_visible("60,000 installed in 2019")
   expect rows_of(tab, "#differences")[6..] == [
     "Boilers installed | 249,500 | 268,300 | +18,800",
@@ -51,15 +43,14 @@ test "a figure that's out of range is refused" {
   set_time_limit(3m)
   tab = open_tab("/")
   retype(tab, "41,200", each("-1", "5000001", "many", "1,5", ""))
-  expect tab.texts(css("#suggested-order")) == ["47,607 boards"]
+  expect suggested(tab) == "47,607 boards"
 }
 
 test "with no boilers at all, the page says that nothing is needed" {
   tab = open_tab("/")
   tab.click("2,400 installed in 2012")
-  tab.click(cell("2,400"))
-  tab.paste(css("#source [role='grid']"), "0\t0\n".repeat(15))
-  expect tab.texts(css("#suggested-order")) == ["0 boards"]
+  paste_onto(tab, "2,400", "0\t0\n".repeat(15))
+  expect suggested(tab) == "0 boards"
   expect tab.is_visible("Figure 2: No more boards are needed")
   expect tab.is_visible("The 2012 boilers need no boards over the ten years.")
 }
@@ -70,9 +61,8 @@ test "the largest figures can be pasted, with commas, under harsh assumptions" {
   tab.type("Worn boards failing a year", "250")
   tab.type("Half are retired after", "24")
   tab.type("Failed boards sent back", "0")
-  tab.click(cell("2,400"))
-  tab.paste(css("#source [role='grid']"), "5,000,000\t5,000,000\n".repeat(15))
-  expect tab.texts(css("#order b")) == ["152,785,346", "50,000,000", "152,785,346"]
+  paste_onto(tab, "2,400", "5,000,000\t5,000,000\n".repeat(15))
+  expect three_orders(tab) == ["152,785,346", "50,000,000", "152,785,346"]
   expect tab.texts(css("#figure-1 .tick")).last() == "80.0m"
 }
 
@@ -90,8 +80,7 @@ test "a cell changes only its own figure, whatever happened while it was open" {
   set_time_limit(5m)
   tab = open_tab("/")
   tab.click("Pin this scenario")
-  tab.click(cell("2,400"))
-  tab.paste(css("#source [role='grid']"), "7001\t8002")
+  paste_onto(tab, "2,400", "7001\t8002")
   column = each(0, 1)
   figures = css("#source td:is(:nth-child(2), :nth-child(3))")
 
@@ -111,16 +100,10 @@ test "a paste in the wrong column can be undone" {
   set_time_limit(3m)
   tab = open_tab("/")
   retype(tab, "2,400", "7777")
-  tab.click(cell("7,777"))
-  tab.paste(css("#source [role='grid']"), "2012\t500\n2013\t600")
+  paste_onto(tab, "7,777", "2012\t500\n2013\t600")
   expect tab.is_visible("2,012 installed in 2012")
   tab.click("Undo")
   expect tab.is_visible("7,777 installed in 2012")
-}
-
-fn paste_onto(tab: BrowserTab, start: Str, text: Str) {
-  tab.click(cell(start))
-  tab.paste(css("#source [role='grid']"), text)
 }
 
 // Each year's installations and sales, without what's modeled from them.
@@ -134,7 +117,7 @@ test "the opening data changes nothing, when it's pasted with its years, newest 
   expect opening.size == 15 and opening[14] == "2026\t2,800\t2,127"
   paste_onto(tab, "2012", opening.reversed().join("\n"))
   expect entered(tab) == opening
-  expect tab.texts(css("#order b")) == ["47,607", "24,186", "57,289"] and not tab.is_visible("Undo")
+  expect three_orders(tab) == ["47,607", "24,186", "57,289"] and not tab.is_visible("Undo")
 }
 
 test "whichever years are pasted, onto whichever year, each gets just its own figures" {
@@ -152,7 +135,7 @@ test "whichever years are pasted, onto whichever year, each gets just its own fi
     }
 
     tab.click(css("#source td:first-child", text: "{start}"))
-    tab.paste(css("#source [role='grid']"), sheet.join("\n"))
+    paste(tab, sheet.join("\n"))
     expect entered(tab) == expected
   }
 }
@@ -197,7 +180,7 @@ test "a block that reaches the Year column is pasted into by year, wherever it w
   tab = open_tab("/")
   tab.click(cell("2,400"))
   tab.press("shift+left")
-  tab.paste(css("#source [role='grid']"), "2013\t500")
+  paste(tab, "2013\t500")
   expect entered(tab)[..2] == ["2012\t2,400\t11", "2013\t500\t41"]
   expect tab.has_text(css(".toast"), "The paste replaced 1 figure.")
 }
@@ -231,7 +214,7 @@ test "Down or Up finishes a cell, so the next figure goes in the next row" {
   type_keys(tab, "600")
   tab.press("enter")
   expect entered(tab)[7] == "2019\t500\t809" and entered(tab)[row] == line
-  expect tab.texts(css("#suggested-order")) == [order]
+  expect suggested(tab) == order
 }
 
 // Each key that finishes a cell, and how many rows it moves.
@@ -263,7 +246,7 @@ test "every key that finishes a cell refuses a bad figure alike, and leaves it o
   tab.press(key)
   expect tab.value(css("#source input")) == "5x" and tab.is_focused(css("#source input"))
   expect tab.is_visible("Installed: must be a whole number from 0 to 5,000,000")
-  expect tab.texts(css("#suggested-order")) == ["47,607 boards"]
+  expect suggested(tab) == "47,607 boards"
   for mend in ["backspace", "0", "enter"] { tab.press(mend) }
   expect entered(tab)[7] == "2019\t50\t809"
 }
@@ -297,16 +280,16 @@ test "a paste works while the suggested order is still selected" {
   select_first_word(tab, css("#suggested-order"))
   tab.click(cell("41,200"))
   tab.press("ctrl+v")
-  expect tab.texts(css("#suggested-order")) == ["51,565 boards"]
+  expect suggested(tab) == "51,565 boards"
 }
 
 test "rows are pasted by year while a word beside the grid is still selected, and can be undone" {
   tab = open_tab("/")
   select_first_word(tab, css("#fit"))
   paste_onto(tab, "2012", "2019\t60000\n2020\t50000")
-  expect tab.texts(css("#suggested-order")) == ["53,829 boards"]
+  expect suggested(tab) == "53,829 boards"
   tab.click("Undo")
-  expect tab.texts(css("#suggested-order")) == ["47,607 boards"]
+  expect suggested(tab) == "47,607 boards"
 }
 
 test "a paste goes to whatever has the focus, and nowhere else, whatever was selected before" {
@@ -345,5 +328,5 @@ test "a paste into a cell that's being typed in goes into its text" {
   tab.press("6")
   tab.press("ctrl+v")
   expect tab.value(css("#source input")) == "60000"
-  expect tab.texts(css("#suggested-order")) == ["47,607 boards"]
+  expect suggested(tab) == "47,607 boards"
 }

@@ -1,6 +1,6 @@
 import test_tabs { open_tab }
 import ../charts/reading { position }
-import ./rows { rows_of }
+import ../helpers { rows_of }
 
 with test_tabs
 

@@ -1,6 +1,5 @@
 import test_tabs { css, open_tab }
-import ../controls/typing { enter }
-import ./rows { rows_of }
+import ../helpers { enter, enter_order, rows_of }
 
 with test_tabs
 
@@ -25,7 +24,7 @@ test "each future has its weight, its demand in 2026 beside the sales, and the o
 
 test "the costs are of her order, and not of the suggested one" {
   tab = open_tab("/")
-  enter(tab, "Boards to order", "47608")
+  enter_order(tab, "47608")
 
   // The extra board costs £40 to buy, and £2 in each of ten years to keep.
   expect rows_of(tab, "#futures")[0].ends_with("| £2,627,689")

@@ -1,5 +1,5 @@
 import test_tabs { BrowserTab, css, open_tab }
-import ../controls/typing { enter }
+import ../helpers { enter, enter_order }
 import ./reading { position }
 
 with test_tabs
@@ -17,7 +17,7 @@ fn mark(tab: BrowserTab, name: Str) -> (Int, Int) {
 
 test "the best value and her order are marked at their expected costs" {
   tab = open_tab("/")
-  enter(tab, "Boards to order", "50000")
+  enter_order(tab, "50000")
   expect tab.texts(css("#figure-4 .year")) == ["0", "20,000", "40,000", "60,000", "80,000"]
   expect tab.texts(css("#figure-4 .tick")) == ["£0", "£5.0m", "£10.0m", "£15.0m", "£20.0m"]
   expect mark(tab, "best") == (57_289, 3_522_381) and mark(tab, "yours") == (50_000, 3_855_994)
@@ -39,7 +39,7 @@ test "each axis writes its figures in one way" {
   tab = open_tab("/")
   enter(tab, "Stock on hand", "70000")
   expect tab.texts(css("#figure-4 .tick")) == ["£0", "£0.5m", "£1.0m", "£1.5m"]
-  enter(tab, "Boards to order", "1,200,000")
+  enter_order(tab, "1,200,000")
   expect tab.texts(css("#figure-4 .year")) == ["0", "0.5m", "1.0m", "1.5m"]
 }
 
@@ -47,7 +47,7 @@ test "the axes reach her order however large it is, even when nothing else is wo
   tab = open_tab("/")
   enter(tab, "Stock on hand", "70000")
   expect tab.texts(css("#figure-4 .year")).last() == "100"
-  enter(tab, "Boards to order", "999,999,999")
+  enter_order(tab, "999,999,999")
   expect tab.texts(css("#figure-4 .year")).last() == "1.0bn"
   expect tab.texts(css("#figure-4 .tick")).last() == "£80.0bn"
   expect 99.9 < position(tab, "#figure-4 g.yours circle", "cx") <= 100.0

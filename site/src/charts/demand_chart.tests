@@ -1,4 +1,5 @@
 import test_tabs { css, open_tab }
+import ../helpers { paste_onto }
 import ./reading { bar, dot, key_of, position, segment }
 
 with test_tabs
@@ -16,8 +17,7 @@ test "the bars reach each year's demand" {
 test "a year's only board is drawn for the batch that gets it, and for no other" {
   tab = open_tab("/")
   tab.type("Young boards failing a year", "10")
-  tab.click(css("#source td", text: "2,400"))
-  tab.paste(css("#source [role='grid']"), "1\n" + "0\n".repeat(12) + "26\n26")
+  paste_onto(tab, "2,400", "1\n" + "0\n".repeat(12) + "26\n26")
   expect [2012, 2025, 2026].map(batch => bar(tab, 2, segment(2027, batch)))
     == [(0, 0), (0, 1), (1, 1)]
   tab.click("26 installed in 2025")

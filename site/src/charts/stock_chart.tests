@@ -1,5 +1,5 @@
 import test_tabs { css, open_tab }
-import ../controls/typing { enter }
+import ../helpers { enter }
 import ./reading { bar, dot, key_of, position }
 
 with test_tabs

@@ -1,4 +1,5 @@
 import test_tabs { css, open_tab }
+import ../helpers { suggested }
 
 with test_tabs
 
@@ -21,15 +22,15 @@ test "each slider changes its own assumption" {
   tab = open_tab("/")
   tab.type(label, position)
   expect tab.texts(css("aside label b"))[i] == setting
-  expect tab.texts(css("#suggested-order")) == [order]
+  expect suggested(tab) == order
 }
 
 test "every slider can go to both of its ends" {
   tab = open_tab("/")
   for lever in Lever.all { tab.type(lever.label, "{lever.least}") }
-  expect tab.texts(css("#suggested-order")) == ["18,475 boards"]
+  expect suggested(tab) == "18,475 boards"
   for lever in Lever.all { tab.type(lever.label, "{lever.most}") }
-  expect tab.texts(css("#suggested-order")) == ["27,506 boards"]
+  expect suggested(tab) == "27,506 boards"
 }
 
 test "the turnaround starts at 1 year, and has a step below that" {
@@ -39,7 +40,7 @@ test "the turnaround starts at 1 year, and has a step below that" {
   tab.press_in(slider, "left")
   expect tab.texts(css("aside label b")).last() == "Under a year"
   expect tab.attribute(slider, "aria-valuetext") == "Under a year"
-  expect tab.texts(css("#suggested-order")) == ["45,549 boards"]
+  expect suggested(tab) == "45,549 boards"
 }
 
 test "the sketches follow the sliders" {

@@ -1,6 +1,5 @@
 import test_tabs { BrowserTab, css, open_blank_tab, open_tab }
-import ../bulletin/rows { rows_of }
-import ./typing { enter }
+import ../helpers { cell, enter, open_phone, rows_of, suggested }
 
 with test_tabs
 
@@ -97,13 +96,12 @@ test "a press that slides off its control still takes the entry, and does nothin
 test "a press on another cell finishes an edit, and the grid stays under the pointer" {
   set_time_limit(5m)
   tab = open_tab("/")
-  (edited, pressed) =
-    (css("#source tr:nth-child(2) td:nth-child(2)"), css("#source td", text: "62"))
+  (edited, pressed) = (css("#source tr:nth-child(2) td:nth-child(2)"), cell("62"))
 
   // At some of these widths, the sentence above the grid gains or loses a line.
   for width in 484..=508 by 6 {
     tab.resize(width, 1200)
-    tab.hover(css("#source td", text: "2026"))
+    tab.hover(cell("2026"))
     for figure in ["5000000", "3600"] {
       tab.double_click(edited)
       tab.type(css("#source input"), figure)
@@ -118,22 +116,19 @@ test "a press on another cell finishes an edit, and the grid stays under the poi
 test "a finger on another cell keeps the figure being typed: a tap takes it, and a swipe leaves it" {
   set_time_limit(5m)
   (opening, is_swipe) = (each("tap", "mouse"), each(false, true))
-  tab = open_blank_tab()
-  tab.add_touch_screen()
-  tab.resize(390, 844)
-  tab.visit("/")
-  (edited, other) = (css("#source td", text: "41,200"), css("#source td", text: "521"))
+  tab = open_phone()
+  (edited, other) = (cell("41,200"), cell("521"))
   if opening == "tap" { tab.tap(edited) } else { tab.click(edited) }
   for key in ["6", "0", "0", "0", "0"] { tab.press(key) }
   if is_swipe {
     tab.finger_down(other, 20.0, 10.0)
     tab.finger_move(other, 20.0, -60.0)
     tab.finger_up()
-    expect tab.texts(css("#suggested-order")) == ["47,607 boards"]
+    expect suggested(tab) == "47,607 boards"
     expect tab.value(css("#source input")) == "60000"
   }
 
   tab.tap(other)
-  expect tab.texts(css("#suggested-order")) == ["51,565 boards"]
+  expect suggested(tab) == "51,565 boards"
   expect tab.texts(css("#source td[aria-selected='true']")) == ["521"]
 }

@@ -1,17 +1,12 @@
 import test_tabs { BrowserTab, css, open_tab, wait }
 import ../charts/reading { bar, key_of }
-import ./typing { enter }
+import ../helpers { enter, enter_order, three_orders, verdict }
 
 with test_tabs
 
-// The repairs that are unmet, and the boards that are left over.
-fn verdict(tab: BrowserTab) -> List<Text> { tab.texts(css("#order dd")) }
-
-fn enter_order(tab: BrowserTab, text: Str) { enter(tab, "Boards to order", text) }
-
 test "ordering on past sales shows the shortage apart from the stock" {
   tab = open_tab("/")
-  expect tab.texts(css("#order b")) == ["47,607", "24,186", "57,289"]
+  expect three_orders(tab) == ["47,607", "24,186", "57,289"]
   tab.click("Past sales, extended")
   expect verdict(tab) == ["29,686", "0"]
   expect tab.is_visible("Figure 3: Stock runs short in 2032")
@@ -102,7 +97,7 @@ test "entering the figure that's already shown fixes it in place" {
   enter_order(tab, "47607")
   expect tab.is_checked("My own figure")
   tab.type("Wear sets in after", "7")
-  expect tab.texts(css("#order b"))[0] == "66,825"
+  expect three_orders(tab)[0] == "66,825"
   expect tab.value("Boards to order") == "47,607" and verdict(tab) == ["23,708", "0"]
 }
 
@@ -164,12 +159,12 @@ test "stock on hand comes off the suggested order and the one from past sales" {
   tab = open_tab("/")
   enter(tab, "Stock on hand", "5000")
   expect tab.value("Stock on hand") == "5,000" and tab.is_checked("The suggested order")
-  expect tab.texts(css("#order b")) == ["42,607", "19,186", "52,289"] and verdict(tab) == ["0", "0"]
+  expect three_orders(tab) == ["42,607", "19,186", "52,289"] and verdict(tab) == ["0", "0"]
   expect tab.is_visible(
     "The smallest order that meets every repair to the end of 2036, with 5,000 on hand."
   )
   enter(tab, "Stock on hand", "70,000")
-  expect tab.texts(css("#order b")) == ["0", "0", "0"] and verdict(tab) == ["0", "22,393"]
+  expect three_orders(tab) == ["0", "0", "0"] and verdict(tab) == ["0", "22,393"]
 }
 
 test "a stock on hand that isn't allowed changes nothing, and the page says what is" {
@@ -191,7 +186,7 @@ test "the best value follows the assumptions, and outlasts a reload" {
   tab.type("Wear sets in after", "8")
   expect tab.value("Boards to order") == "69,104"
   tab.type("Wear sets in after", "16")
-  expect tab.texts(css("#order b"))[0] == "9,465" and tab.value("Boards to order") == "11,662"
+  expect three_orders(tab)[0] == "9,465" and tab.value("Boards to order") == "11,662"
   tab.reload()
   tab.type("Wear sets in after", "9")
   expect tab.is_checked("Best value") and tab.value("Boards to order") == "57,289"

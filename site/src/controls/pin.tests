@@ -1,5 +1,6 @@
 import test_tabs { css, open_tab }
 import ../charts/reading { dot, key_of }
+import ../helpers { verdict }
 
 with test_tabs
 
@@ -16,7 +17,7 @@ test "a pinned scenario stays on all three charts while the current one changes"
   tab.press_in("Year in the stock chart", "end")
   expect key_of(tab, 1).has("Pinned 89,195") and key_of(tab, 2).has("Pinned 7,353")
   expect key_of(tab, 3)[4..] == ["Pinned stock 0", "Pinned unmet 7,309"]
-  expect tab.texts(css("#order dd")) == ["0", "Pinned: 29,686", "0", "Pinned: 0"]
+  expect verdict(tab) == ["0", "Pinned: 29,686", "0", "Pinned: 0"]
 
   // The axes leave room for it.
   expect tab.texts(css("#figure-2 .tick")).last() == "10,000"
@@ -57,5 +58,5 @@ test "the pinned leftovers are shown beside the current ones" {
   tab.type("Size of the order", "50000")
   tab.click("Pin this scenario")
   tab.type("Size of the order", "48000")
-  expect tab.texts(css("#order dd")) == ["0", "Pinned: 0", "393", "Pinned: 2,393"]
+  expect verdict(tab) == ["0", "Pinned: 0", "393", "Pinned: 2,393"]
 }

@@ -1,19 +1,11 @@
 import test_tabs { BrowserTab, css, open_blank_tab }
+import ../helpers { enter_order, open_phone, verdict }
 import ../model/levers { Lever }
-import ./typing { enter }
 
 with test_tabs
 
 const wear = "Wear sets in after"
 const size = "Size of the order"
-
-fn open_phone() -> BrowserTab {
-  tab = open_blank_tab()
-  tab.add_touch_screen()
-  tab.resize(390, 844)
-  tab.visit("/")
-  tab
-}
 
 // How far along a slider the middle of its handle is, from 0 to 1.
 fn handle_at(tab: BrowserTab, slider: Str, position: Int? = none) -> F64 {
@@ -74,11 +66,11 @@ test "a swipe up from the order's slider scrolls the page, and keeps her order" 
   tab = open_phone()
   expect swipe(tab, size, 0.2, straight_up)
   expect tab.is_checked("The suggested order")
-  enter(tab, "Boards to order", "51,234")
+  enter_order(tab, "51,234")
   expect swipe(tab, size, 0.2, straight_up)
   for _ in 0..2 {
     expect tab.value("Boards to order") == "51,234" and tab.value(size) == "51234"
-    expect tab.texts(css("#order dd")) == ["0", "3,627"]
+    expect verdict(tab) == ["0", "3,627"]
     tab.reload()
   }
 }
@@ -108,7 +100,7 @@ test "no swipe that scrolls changes the plan, wherever it starts on any slider" 
 
   // On a tablet there's room to swipe down from every slider.
   tab.resize(1300, 1000)
-  enter(tab, "Boards to order", "51234")
+  enter_order(tab, "51234")
   saved = tab.stored(:local, "plan")
   for slider in sliders(tab) {
     position = tab.value(slider)

@@ -1,6 +1,0 @@
-import test_tabs { BrowserTab }
-
-pub fn enter(tab: BrowserTab, field: Str, text: Str) {
-  tab.type(field, text)
-  tab.press("enter")
-}
