@@ -1,5 +1,5 @@
 // The steps and questions that the page's tests share. charts/reading.tests has those for charts.
-import test_tabs { BrowserTab, css, open_blank_tab }
+import test_tabs { BrowserTab, css, open_blank_tab, open_tab }
 
 pub fn open_phone() -> BrowserTab {
   tab = open_blank_tab()
@@ -7,6 +7,19 @@ pub fn open_phone() -> BrowserTab {
   tab.resize(390, 844)
   tab.visit("/")
   tab
+}
+
+pub fn open_under_a_year() -> BrowserTab {
+  tab = open_tab("/")
+  tab.type("Back in stock after", "0")
+  tab
+}
+
+// Presses and releases the mouse without moving it, whatever the page does in between.
+pub fn click_still(tab: BrowserTab, target: Str) {
+  tab.hover(target)
+  tab.pointer_down()
+  tab.pointer_up()
 }
 
 pub fn enter(tab: BrowserTab, field: Str, text: Str) {

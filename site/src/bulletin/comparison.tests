@@ -132,3 +132,29 @@ test "the largest figures stay inside the comparison and the costs' tables, each
     }
   }
 }
+
+test "“Under a year” is compared by its name, and outlasts a reload, a reset's Undo and a swap" {
+  set_time_limit(3m)
+  turnaround = "Back in stock after"
+  tab = open_tab("/")
+  tab.click("Pin this scenario")
+  tab.type(turnaround, "0")
+  for _ in 0..2 {
+    rows = rows_of(tab, "#differences")
+    expect rows[1] == "Suggested order | 47,607 | 45,549 | −2,058"
+    expect rows[6..] == ["Back in stock after | 1 year | Under a year | "]
+    expect rows_of(tab, "#bets") == [
+      "Pinned order: 47,607 boards | 0 left over | 2,058 left over",
+      "Current order: 45,549 boards | 2,058 unmet from 2036 | 0 left over",
+    ]
+    tab.reload()
+  }
+
+  tab.click("Reset")
+  expect tab.value(turnaround) == "1"
+  tab.click("Undo")
+  expect tab.value(turnaround) == "0"
+  tab.click("Swap with pinned")
+  tab.reload()
+  expect rows_of(tab, "#differences")[6..] == ["Back in stock after | Under a year | 1 year | "]
+}

@@ -1,5 +1,5 @@
 import test_tabs { css, open_tab }
-import ../helpers { enter, enter_order, rows_of, three_orders }
+import ../helpers { enter, enter_order, open_under_a_year, rows_of, three_orders }
 import ../model/weights { all_futures }
 
 with test_tabs
@@ -87,4 +87,10 @@ test "the largest stock, costs, weights and order are still exact to the pound" 
   expect rows[3]
     == "Your own figure | 999,999,999 | £110,497,807,583,333 | 100% | 0 | 1,004,952,268"
   expect tab.texts(css("#figure-4 .tick")).last() == "£150.0tn"
+}
+
+test "the best value allows for a turnaround of under a year, in the table and the chart" {
+  tab = open_under_a_year()
+  expect rows_of(tab, "#orders")[2].starts_with("Best value order | 56,516 | £3,502,197 | 90% |")
+  expect tab.texts(css("#figure-4 li"))[0] == "Best value: 56,516 boards, £3,502,197"
 }

@@ -1,5 +1,8 @@
 import test_tabs { css, open_tab }
-import ../helpers { enter, rows_of }
+import ../helpers { enter, enter_order, open_under_a_year, rows_of, suggested, verdict }
+import ../model/scenario { Scenario }
+import ../model/stock { Refurbishment }
+import ../samples { heaviest, open_plan }
 
 with test_tabs
 
@@ -42,4 +45,37 @@ test "the first year opens with the order and the stock on hand, here and in the
   tab.click("Download as CSV")
   text = tab.downloads()[0].text()
   expect text.lines()[1] == "2027,47607,0,2657,44950,2657,0,1859"
+}
+
+test "at “Under a year”, each year has its own arrivals, here and in the download" {
+  tab = open_under_a_year()
+  rows = rows_of(tab, "#ledger")
+  expect rows[0] == "2027 | 45,549 | 743 | 2,657 | 43,635 | 2,657 | 0 | 1,859"
+  expect rows[9] == "2036 | 5,295 | 2,058 | 7,353 | 0 | 7,353 | 0 | 5,147"
+
+  tab.click("Download as CSV")
+  text = tab.downloads()[0].text()
+  expect text.lines()[1] == "2027,45549,743,2657,43635,2657,0,1859"
+  expect text.lines()[10] == "2036,5295,2058,7353,0,7353,0,5147"
+}
+
+test "at “Under a year”, a year that her order doesn't cover only refurbishes what it issued" {
+  set_time_limit(3m)
+  tab = open_under_a_year()
+  enter_order(tab, "47607")
+  expect verdict(tab) == ["0", "2,058"]
+  enter_order(tab, "45000")
+  expect verdict(tab) == ["762", "0"]
+  expect rows_of(tab, "#ledger")[9] == "2036 | 4,746 | 1,845 | 6,591 | 0 | 7,353 | 762 | 4,613"
+}
+
+test "the largest fleet can be served by one board that goes round and round" {
+  set_time_limit(3m)
+  var perfect = Scenario { ..heaviest, on_hand: 0, order: :suggested }
+  perfect.refurbishment = Refurbishment { return_rate: 100, success_rate: 100, turnaround: 0 }
+  tab = open_plan(perfect, heaviest)
+  expect suggested(tab) == "1 board"
+  needed = perfect.fleet.demand(2027).with_commas()
+  expect rows_of(tab, "#ledger")[0]
+    == "2027 | 1 | {needed} | {needed} | 1 | {needed} | 0 | {needed}"
 }

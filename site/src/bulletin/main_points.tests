@@ -1,4 +1,5 @@
 import test_tabs { css, open_tab }
+import ../helpers { open_under_a_year, suggested }
 
 with test_tabs
 
@@ -13,4 +14,10 @@ test "the main points set the suggested order against one from past sales, and t
     "57,289 boards",
     "The lowest expected cost of those tried. Its chance of lasting is 80%.",
   ]
+}
+
+test "at “Under a year”, more boards are refurbished in time, so both orders are smaller" {
+  tab = open_under_a_year()
+  expect suggested(tab) == "45,549 boards" and tab.texts(css("#best-value")) == ["56,516 boards"]
+  expect tab.has_text(css("#main-points"), "Refurbishment adds 17,703 boards")
 }

@@ -1,4 +1,5 @@
 import test_tabs { css, open_tab }
+import ../helpers { open_under_a_year }
 import ../samples { open_sample }
 
 with test_tabs
@@ -15,8 +16,7 @@ test "the method quotes the assumptions as they stand" {
 }
 
 test "the method describes refurbishment in under a year, when that's set" {
-  tab = open_tab("/")
-  tab.type("Back in stock after", "0")
+  tab = open_under_a_year()
   topic = tab.texts(css("#method dd"))[2]
   expect topic.contains(
     "40% of those return to stock in under a year. They arrive in the year that they’re sent back"

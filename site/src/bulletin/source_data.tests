@@ -1,6 +1,8 @@
 import random
 import test_tabs { BrowserTab, css, open_tab }
-import ../helpers { cell, paste, paste_onto, retype, rows_of, suggested, three_orders }
+import ../helpers {
+  cell, click_still, open_phone, paste, paste_onto, retype, rows_of, suggested, three_orders,
+}
 
 with test_tabs
 
@@ -329,4 +331,44 @@ test "a paste into a cell that's being typed in goes into its text" {
   tab.press("ctrl+v")
   expect tab.value(css("#source input")) == "60000"
   expect suggested(tab) == "47,607 boards"
+}
+
+test "a press on another cell finishes an edit, and the grid stays under the pointer" {
+  set_time_limit(5m)
+  tab = open_tab("/")
+  (edited, pressed) = (css("#source tr:nth-child(2) td:nth-child(2)"), cell("62"))
+
+  // At some of these widths, the sentence above the grid gains or loses a line.
+  for width in 484..=508 by 6 {
+    tab.resize(width, 1200)
+    tab.hover(cell("2026"))
+    for figure in ["5000000", "3600"] {
+      tab.double_click(edited)
+      tab.type(css("#source input"), figure)
+      before = tab.bounding_box(pressed).y
+      click_still(tab, pressed)
+      expect (tab.bounding_box(pressed).y - before).abs() < 1.0
+      expect tab.texts(css("#source td[aria-selected='true']")) == ["62"]
+    }
+  }
+}
+
+test "a finger on another cell keeps the figure being typed: a tap takes it, and a swipe leaves it" {
+  set_time_limit(5m)
+  (opening, is_swipe) = (each("tap", "mouse"), each(false, true))
+  tab = open_phone()
+  (edited, other) = (cell("41,200"), cell("521"))
+  if opening == "tap" { tab.tap(edited) } else { tab.click(edited) }
+  for key in ["6", "0", "0", "0", "0"] { tab.press(key) }
+  if is_swipe {
+    tab.finger_down(other, 20.0, 10.0)
+    tab.finger_move(other, 20.0, -60.0)
+    tab.finger_up()
+    expect suggested(tab) == "47,607 boards"
+    expect tab.value(css("#source input")) == "60000"
+  }
+
+  tab.tap(other)
+  expect suggested(tab) == "51,565 boards"
+  expect tab.texts(css("#source td[aria-selected='true']")) == ["521"]
 }

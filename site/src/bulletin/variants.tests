@@ -1,6 +1,6 @@
-import test_tabs { open_tab }
+import test_tabs { css, open_tab }
 import ../charts/reading { position }
-import ../helpers { rows_of }
+import ../helpers { open_under_a_year, rows_of }
 
 with test_tabs
 
@@ -42,4 +42,9 @@ test "a shortage runs left from the middle, and a leftover runs right" {
   tab = open_tab("/")
   expect position(tab, "#variants tbody tr:nth-child(1) .unmet", "x") == 0.0
   expect position(tab, "#variants tbody tr:nth-child(2) .left-over", "x") == 50.0
+}
+
+test "each variant keeps a turnaround of under a year" {
+  expect open_under_a_year().texts(css("#variants td:nth-child(2)"))
+    == ["64,618", "29,075", "54,777", "36,318", "56,516", "33,272", "54,404", "36,696"]
 }

@@ -1,5 +1,5 @@
 import test_tabs { css, open_tab }
-import ../helpers { enter, enter_order, rows_of }
+import ../helpers { enter, enter_order, open_under_a_year, rows_of }
 
 with test_tabs
 
@@ -66,4 +66,8 @@ test "a weight that isn't allowed changes nothing, and the page says what is" {
     "{field} must be a whole number from {least} to 10, and not “{text}”.",
   )
   expect tab.value(field) == before and tab.is_disabled("Reset")
+}
+
+test "the order's cost allows for a turnaround of under a year" {
+  expect rows_of(open_under_a_year(), "#futures")[0].ends_with("| £2,570,425")
 }

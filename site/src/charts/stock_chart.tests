@@ -1,5 +1,5 @@
 import test_tabs { css, open_tab }
-import ../helpers { enter }
+import ../helpers { enter, open_under_a_year }
 import ./reading { bar, dot, key_of, position }
 
 with test_tabs
@@ -36,4 +36,10 @@ test "the order stands on the stock on hand, and a pinned line starts from the t
   expect tab.texts(css("#figure-3 .year")).first() == "Start"
   tab.click("Pin this scenario")
   expect dot(tab, 3, "pinned", 2026) == 47_607
+}
+
+test "at “Under a year”, the first year has arrivals too" {
+  tab = open_under_a_year()
+  expect bar(tab, 3, ".refurbished[data-year='2027']") == (45_549, 45_549 + 743)
+  expect key_of(tab, 3) == ["Refurbished 743", "Issued 2,657", "Closing stock 43,635", "Unmet 0"]
 }

@@ -1,5 +1,5 @@
 import test_tabs { css, open_tab }
-import ../helpers { suggested }
+import ../helpers { enter, open_under_a_year, suggested }
 
 with test_tabs
 
@@ -41,6 +41,19 @@ test "the turnaround starts at 1 year, and has a step below that" {
   expect tab.texts(css("aside label b")).last() == "Under a year"
   expect tab.attribute(slider, "aria-valuetext") == "Under a year"
   expect suggested(tab) == "45,549 boards"
+}
+
+test "at “Under a year”, the suggested order still follows the stock on hand and the sliders" {
+  set_time_limit(3m)
+  tab = open_under_a_year()
+  enter(tab, "Stock on hand", "5000")
+  expect suggested(tab) == "40,549 boards"
+  enter(tab, "Stock on hand", "0")
+  tab.type("Wear sets in after", "8")
+  expect suggested(tab) == "54,998 boards"
+  tab.type("Wear sets in after", "9")
+  tab.type("Returns that can be refurbished", "0")
+  expect suggested(tab) == "63,252 boards"
 }
 
 test "the sketches follow the sliders" {

@@ -1,14 +1,7 @@
 import test_tabs { BrowserTab, css, open_blank_tab, open_tab }
-import ../helpers { cell, enter, open_phone, rows_of, suggested }
+import ../helpers { click_still, enter, rows_of }
 
 with test_tabs
-
-// Presses and releases the mouse without moving it, whatever the page does in between.
-fn click_still(tab: BrowserTab, target: Str) {
-  tab.hover(target)
-  tab.pointer_down()
-  tab.pointer_up()
-}
 
 // Unlike `tap`, this can land on a button that's still disabled.
 fn touch(tab: BrowserTab, target: Str) {
@@ -91,44 +84,4 @@ test "a press that slides off its control still takes the entry, and does nothin
   tab.point_at(css("#order h3"), 5.0, 5.0)
   tab.pointer_up()
   expect tab.value("Boards to order") == "42,607" and not tab.is_visible("Unpin")
-}
-
-test "a press on another cell finishes an edit, and the grid stays under the pointer" {
-  set_time_limit(5m)
-  tab = open_tab("/")
-  (edited, pressed) = (css("#source tr:nth-child(2) td:nth-child(2)"), cell("62"))
-
-  // At some of these widths, the sentence above the grid gains or loses a line.
-  for width in 484..=508 by 6 {
-    tab.resize(width, 1200)
-    tab.hover(cell("2026"))
-    for figure in ["5000000", "3600"] {
-      tab.double_click(edited)
-      tab.type(css("#source input"), figure)
-      before = tab.bounding_box(pressed).y
-      click_still(tab, pressed)
-      expect (tab.bounding_box(pressed).y - before).abs() < 1.0
-      expect tab.texts(css("#source td[aria-selected='true']")) == ["62"]
-    }
-  }
-}
-
-test "a finger on another cell keeps the figure being typed: a tap takes it, and a swipe leaves it" {
-  set_time_limit(5m)
-  (opening, is_swipe) = (each("tap", "mouse"), each(false, true))
-  tab = open_phone()
-  (edited, other) = (cell("41,200"), cell("521"))
-  if opening == "tap" { tab.tap(edited) } else { tab.click(edited) }
-  for key in ["6", "0", "0", "0", "0"] { tab.press(key) }
-  if is_swipe {
-    tab.finger_down(other, 20.0, 10.0)
-    tab.finger_move(other, 20.0, -60.0)
-    tab.finger_up()
-    expect suggested(tab) == "47,607 boards"
-    expect tab.value(css("#source input")) == "60000"
-  }
-
-  tab.tap(other)
-  expect suggested(tab) == "51,565 boards"
-  expect tab.texts(css("#source td[aria-selected='true']")) == ["521"]
 }

@@ -1,6 +1,6 @@
 import test_tabs { BrowserTab, css, open_tab, wait }
 import ../charts/reading { bar, key_of }
-import ../helpers { enter, enter_order, three_orders, verdict }
+import ../helpers { enter, enter_order, open_under_a_year, suggested, three_orders, verdict }
 
 with test_tabs
 
@@ -25,6 +25,16 @@ test "one board fewer than suggested falls short, and any more are left over" {
   tab.type("Size of the order", "50000")
   expect verdict(tab) == ["0", "2,393"] and tab.value("Boards to order") == "50,000"
   expect tab.is_visible("Figure 3: Stock lasts, with 2,393 to spare")
+}
+
+test "with every board refurbished in under a year, one board lasts and none doesn't" {
+  set_time_limit(3m)
+  tab = open_under_a_year()
+  tab.type("Failed boards sent back", "100")
+  tab.type("Returns that can be refurbished", "100")
+  expect suggested(tab) == "1 board"
+  enter_order(tab, "0")
+  expect verdict(tab) == ["63,252", "0"]
 }
 
 test "the planner's own figure stays fixed, while the suggested one follows the assumptions" {
