@@ -262,9 +262,10 @@ test "the planner is told when her saved plan can't be read, and its text is kep
   expect not tab.is_visible(notice) and tab.stored(:local, "plan.unread") == damaged
 }
 
-const new_inputs = ["Stock on hand", "Cost of a board ordered", "Weight of “Wear sets in later”"]
+// A field of each kind: the stock on hand, a cost and a weight.
+const typed_inputs = ["Stock on hand", "Cost of a board ordered", "Weight of “Wear sets in later”"]
 
-fn new_values(tab: BrowserTab) -> List<Text> { new_inputs.map(it => tab.value(it)) }
+fn typed_values(tab: BrowserTab) -> List<Text> { typed_inputs.map(it => tab.value(it)) }
 
 test "stock on hand, costs and weights are saved, swapped, reset and undone with their scenario" {
   set_time_limit(3m)
@@ -272,16 +273,16 @@ test "stock on hand, costs and weights are saved, swapped, reset and undone with
   hers: List<Text> = ["5,000", "£42.55", "7"]
   tab = open_tab("/")
   tab.click("Pin this scenario")
-  for i, field in new_inputs { enter(tab, field, hers[i]) }
+  for i, field in typed_inputs { enter(tab, field, hers[i]) }
   tab.reload()
-  expect new_values(tab) == hers
+  expect typed_values(tab) == hers
   tab.click("Swap with pinned")
-  expect new_values(tab) == starting
+  expect typed_values(tab) == starting
   tab.click("Swap with pinned")
   tab.click("Reset")
-  expect new_values(tab) == starting
+  expect typed_values(tab) == starting
   tab.click("Undo")
-  expect new_values(tab) == hers
+  expect typed_values(tab) == hers
 }
 
 test "undoing a reset keeps a cost and a weight that were entered since, and brings back the rest" {
@@ -315,7 +316,7 @@ test "an earlier plan opens with its own order and its pin, and the starting sto
   tab.store(:local, "plan", "\{\"current\":{hers},\"pinned\":{other}}")
   tab.reload()
   expect tab.is_checked("My own figure") and tab.value("Boards to order") == "50,000"
-  expect new_values(tab) == ["0", "£40", "2"]
+  expect typed_values(tab) == ["0", "£40", "2"]
   tab.click("Swap with pinned")
-  expect tab.value("Boards to order") == "66,825" and new_values(tab) == ["0", "£40", "2"]
+  expect tab.value("Boards to order") == "66,825" and typed_values(tab) == ["0", "£40", "2"]
 }

@@ -1,9 +1,11 @@
 // Reads back the bulletin's figures, and holds each against the model's.
 import test_tabs { BrowserTab, css }
+import ../model/costs { Cost }
 import ../model/fleet { YearlyFigure }
 import ../model/levers { Lever }
 import ../model/outcome { Outcome }
 import ../model/projection { Projection }
+import ../model/weights { all_futures }
 import ../samples { open_sample }
 
 with test_tabs
@@ -64,35 +66,63 @@ test "the comparison keeps each scenario's figures in its own column" {
     expect numbers(tab, "{cell}(3)") == in_cell(current.outcome_of(order))
   }
 
-  // The expected cost, eight sliders and 14 other inputs come between these and the source data.
-  cell = "#differences tbody tr:is(:nth-child(-n+5), :nth-child(n+29)) td:nth-child"
-  pairs = compared(pinned, current)
-  expect numbers(tab, "{cell}(2)") == pairs.map(it => it.0)
-  expect numbers(tab, "{cell}(3)") == pairs.map(it => it.1)
-  expect numbers(tab, "{cell}(4)") == pairs.map(it => it.1 - it.0)
-  expect numbers(tab, "#differences tbody tr:nth-child(14) td")
+  (results, source_data) = (results_of(pinned, current), source_data_of(pinned, current))
+  expect tab.texts(css(measures))
+    == results.map(it => it.measure)
+      + ["Expected cost"]
+      + input_labels()
+      + source_data.map(it => it.measure)
+  for row in results + source_data {
+    expect difference(tab, row.measure) == [row.was, row.now, row.now - row.was]
+  }
+
+  expect difference(tab, "Back in stock after")
     == [pinned.scenario.refurbishment.turnaround, current.scenario.refurbishment.turnaround]
-  expect numbers(tab, "#differences tbody tr:nth-child(6) td")[..2]
+  expect difference(tab, "Expected cost")[..2]
     == [pinned, current].map(it => it.prospects().cost.rounded())
 }
 
-fn compared(pinned: Projection, current: Projection) -> List<(Int, Int)> {
-  var pairs: List<(Int, Int)> = [
-    (pinned.demand.sum(), current.demand.sum()),
-    (pinned.suggested_order, current.suggested_order),
-    (pinned.outcome.order, current.outcome.order),
-    (pinned.outcome.unmet(), current.outcome.unmet()),
-    (pinned.outcome.left_over(), current.outcome.left_over()),
+const measures = "#differences td:first-child"
+
+// The numbers in the comparison's row for a measure.
+fn difference(tab: BrowserTab, measure: Str) -> List<Int> {
+  at = tab.texts(css(measures)).find(measure) else panic("the comparison has no such row")
+  numbers(tab, "#differences tbody tr:nth-child({at + 1}) td:not(:first-child)")
+}
+
+data Compared { measure: Text, was: Int, now: Int }
+
+fn compared(measure: Str, was: Int, now: Int) -> Compared { Compared { measure, was, now } }
+
+fn results_of(pinned: Projection, current: Projection) -> List<Compared> {
+  [
+    compared("Boards needed", pinned.demand.sum(), current.demand.sum()),
+    compared("Suggested order", pinned.suggested_order, current.suggested_order),
+    compared("Your order", pinned.outcome.order, current.outcome.order),
+    compared("Repairs unmet", pinned.outcome.unmet(), current.outcome.unmet()),
+    compared("Boards left over", pinned.outcome.left_over(), current.outcome.left_over()),
   ]
-  for column in 0..2 {
+}
+
+// The samples differ in every one of these.
+fn input_labels() -> List<Text> {
+  Lever.all.map(it => Text(it.label))
+    + ["Stock on hand"]
+    + Cost.all.map(it => Text(it.label))
+    + all_futures.map(it => "Weight of “{it.label()}”")
+}
+
+fn source_data_of(pinned: Projection, current: Projection) -> List<Compared> {
+  var rows = List<Compared>()
+  for column, (total, label) in [("Boilers installed", "Installed"), ("Boards sold", "Sold")] {
     (was, now) = (source_columns(pinned)[column], source_columns(current)[column])
-    pairs.push((was.sum(), now.sum()))
+    rows.push(compared(total, was.sum(), now.sum()))
     for i in 0..15 {
-      if was[i] != now[i] { pairs.push((was[i], now[i])) }
+      if was[i] != now[i] { rows.push(compared("{label} in {2012 + i}", was[i], now[i])) }
     }
   }
 
-  pairs
+  rows
 }
 
 fn source_columns(projection: Projection) -> List<List<YearlyFigure>> {

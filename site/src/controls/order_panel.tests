@@ -88,11 +88,10 @@ test "the planner's own figure can be brought back after she chooses another ord
   expect tab.value("Boards to order") == "51,234" and tab.is_checked("My own figure")
 }
 
-test "her own figure stays on offer through both other orders, until she enters a new one" {
+test "her own figure stays on offer through all the other orders, until she enters a new one" {
   tab = open_tab("/")
   enter_order(tab, "51234")
-  tab.click("The suggested order")
-  tab.click("Past sales, extended")
+  for order in ["The suggested order", "Past sales, extended", "Best value"] { tab.click(order) }
   tab.click("Undo")
   expect tab.value("Boards to order") == "51,234"
 
