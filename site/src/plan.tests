@@ -1,7 +1,7 @@
 import json
 import test_tabs { BrowserTab, css, open_tab }
 import ./charts/reading { dot }
-import ./helpers { cell, enter, paste, paste_onto, suggested }
+import ./helpers { cell, enter, enter_order, paste, paste_onto, suggested }
 import ./samples { open_sample }
 
 with test_tabs
@@ -235,6 +235,34 @@ test "a second pin or unpin, or a second paste, ends the Undo of the one before"
   }
 
   expect not tab.is_visible("Undo")
+}
+
+const two_years = "2019\t60000\n2020\t50000"
+
+test "a paste of one figure leaves the Undo of the paste before, which then keeps that figure" {
+  tab = open_tab("/")
+  paste_onto(tab, "2012", two_years)
+  expect suggested(tab) == "53,829 boards"
+  paste(tab, "2021\t30000")
+  expect suggested(tab) == "53,920 boards" and tab.is_visible("The paste replaced 1 figure.")
+  tab.click("Undo")
+  expect tab.texts(css("#source td:nth-child(2)"))[7..10] == ["41,200", "38,400", "30,000"]
+  expect suggested(tab) == "47,693 boards"
+}
+
+test "Reset ends the Undos of a paste and a dropped figure, and undoing it doesn't renew them" {
+  tab = open_tab("/")
+  enter_order(tab, "51,234")
+  tab.click("Best value")
+  paste_onto(tab, "2012", two_years)
+  expect tab.count("Undo") == 2
+  tab.click("Reset")
+  expect tab.count("Undo") == 1 and tab.has_text(css(".toast"), "were reset.")
+  tab.click("Undo")
+  expect suggested(tab) == "53,829 boards" and tab.count("Undo") == 0
+  expect tab.is_checked("Best value") and tab.value("Boards to order") == "64,795"
+  tab.click("My own figure")
+  expect tab.is_checked("My own figure") and tab.value("Boards to order") == "64,795"
 }
 
 test "a reset and a later paste can both be undone, in either order" {

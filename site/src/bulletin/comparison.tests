@@ -102,6 +102,18 @@ test "stock on hand and a cost are listed, and each order takes the stock that i
   }
 }
 
+test "a cost and a weight that have fallen are listed after the expected cost" {
+  tab = open_tab("/")
+  tab.click("Pin this scenario")
+  enter(tab, "Cost of a board ordered", "£39.05")
+  enter(tab, "Weight of “Wear sets in sooner”", "0")
+  expect rows_of(tab, "#differences")[5..] == [
+    "Expected cost | £4,013,316 | £3,479,305 | −£534,011",
+    "Cost of a board ordered | £40 | £39.05 | −£0.95",
+    "Weight of “Wear sets in sooner” | 2 | 0 | −2",
+  ]
+}
+
 test "every input is listed when they all differ, even a hidden variant's weight" {
   rows = rows_of(open_plan(heaviest, principal), "#differences")
   expect rows.size == 60 and rows[59].starts_with("Sold in 2026 |")

@@ -1,5 +1,5 @@
 import test_tabs { css, open_tab }
-import ../helpers { enter, enter_order, open_under_a_year, rows_of }
+import ../helpers { enter, enter_order, open_under_a_year, rows_of, suggested }
 
 with test_tabs
 
@@ -52,6 +52,24 @@ test "a hidden variant doesn't count, and keeps its weight" {
   expect tab.has_text(css("#main-points"), "Its chance of lasting is 89%.")
   tab.type("Wear sets in after", "9")
   expect tab.is_visible(later) and tab.value(later) == "7"
+}
+
+test "at “Under a year”, a variant that's hidden at 100% comes back at 90% with its weight" {
+  set_time_limit(3m)
+  (more, refurbished) =
+    ("Weight of “More returns can be refurbished”", "Returns that can be refurbished")
+  tab = open_under_a_year()
+  enter(tab, more, "9")
+  tab.type(refurbished, "100")
+  expect rows_of(tab, "#variants").size == 7 and rows_of(tab, "#futures").size == 8
+  expect suggested(tab) == "18,983 boards"
+  expect rows_of(tab, "#orders")[2].starts_with("Best value order | 27,841 | £2,131,582 |")
+
+  tab.type(refurbished, "90")
+  expect rows_of(tab, "#variants")[7]
+    .starts_with("More returns can be refurbished (100%) | 18,983 |")
+  expect tab.value(more) == "9" and suggested(tab) == "23,414 boards"
+  expect rows_of(tab, "#orders")[2].starts_with("Best value order | 32,268 | £2,378,350 | 93% |")
 }
 
 test "a weight that isn't allowed changes nothing, and the page says what is" {

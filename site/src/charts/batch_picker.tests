@@ -1,4 +1,5 @@
 import test_tabs { css, open_tab }
+import ../helpers { retype, suggested }
 import ./reading { bar, key_of, segment }
 
 with test_tabs
@@ -25,6 +26,18 @@ test "the selection stays, and its share follows the assumptions" {
   tab.click(largest_batch)
   tab.type("Wear sets in after", "16")
   expect tab.is_visible("The 2019 boilers need 1,730 boards over the ten years, 13.9% of demand.")
+}
+
+test "the selection stays when its batch is emptied, and when the scenarios are swapped" {
+  tab = open_tab("/")
+  tab.click(largest_batch)
+  tab.click("Pin this scenario")
+  retype(tab, "41,200", "0")
+  expect suggested(tab) == "38,931 boards"
+  expect tab.is_visible("The 2019 boilers need no boards over the ten years.")
+  tab.click("Swap with pinned")
+  expect tab.attribute(largest_batch, "aria-pressed") == "true"
+  expect tab.is_visible("The 2019 boilers need 11,591 boards over the ten years, 18.3% of demand.")
 }
 
 test "a second click or Escape clears the selection" {

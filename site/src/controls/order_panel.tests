@@ -73,6 +73,17 @@ test "a refusal says once what's allowed, however she finishes the entry" {
   expect tab.value("Boards to order") == "47,607" and tab.is_checked("The suggested order")
 }
 
+test "the slider's end follows the three orders, and not her own figure" {
+  tab = open_tab("/")
+  size = "Size of the order"
+  expect tab.attribute(size, "max") == "80000"
+  enter_order(tab, "150,000")
+  expect tab.attribute(size, "max") == "80000" and tab.value(size) == "80000"
+  enter(tab, "Stock on hand", "70,000")
+  expect tab.attribute(size, "max") == "100" and tab.value("Boards to order") == "150,000"
+  expect verdict(tab) == ["0", "172,393"]
+}
+
 test "the slider catches up with a figure that was past its end, once the end has moved" {
   tab = open_tab("/")
   enter_order(tab, "90000")
@@ -186,6 +197,36 @@ test "a stock on hand that isn't allowed changes nothing, and the page says what
     "Stock on hand must be a whole number from 0 to 5,000,000, and not “{text}”.",
   )
   expect tab.value("Stock on hand") == "0" and tab.is_disabled("Reset")
+}
+
+test "the stock on hand and the order are read alike, and each is refused by its own name and limit" {
+  set_time_limit(3m)
+  tab = open_tab("/")
+  enter(tab, "Stock on hand", " 5,000 ")
+  expect tab.value("Stock on hand") == "5,000"
+  expect tab.is_checked("The suggested order") and tab.value("Boards to order") == "42,607"
+
+  saved = tab.stored(:local, "plan")
+  enter(tab, "Stock on hand", "50,00")
+  enter_order(tab, "50,00")
+  for refusal in [
+    "Stock on hand must be a whole number from 0 to 5,000,000",
+    "Your own figure must be a whole number from 0 to 999,999,999",
+  ] {
+    expect tab.is_visible("Nothing was changed. {refusal}, and not “50,00”.")
+  }
+
+  expect tab.stored(:local, "plan") == saved
+  enter_order(tab, " 45,000 ")
+  expect verdict(tab) == ["0", "2,393"]
+}
+
+test "unlike the order, a stock on hand that's entered just as it's shown saves nothing" {
+  tab = open_tab("/")
+  tab.press_in("Stock on hand", "enter")
+  tab.type("Stock on hand", "0")
+  tab.press(each("enter", "tab"))
+  expect tab.stored(:local, "plan") is none
 }
 
 test "the best value follows the assumptions, and outlasts a reload" {
