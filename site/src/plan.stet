@@ -6,7 +6,7 @@ import ./model/costs { Cost, Price }
 import ./model/levers { Lever }
 import ./model/pinning { Plan }
 import ./model/projection { Projection }
-import ./model/scenario { Correction, OrderChoice, OwnOrder, Scenario, principal }
+import ./model/scenario { Correction, OrderChoice, OwnOrder, Scenario, opening_scenario }
 import ./model/sheet { corrections_by_year }
 import ./model/stock { OnHand }
 import ./model/undo { undone }
@@ -14,7 +14,7 @@ import ./model/weights { Future, Weight }
 import ./wording { boards }
 
 var withdrawals = 0
-live saved = storage.slot("plan", Plan(principal), on.outside_change: withdraw_undo())
+live saved = storage.slot("plan", Plan(opening_scenario), on.outside_change: withdraw_undo())
 
 // By itself, so that the pinned scenario's best value isn't searched for again at every edit.
 live pinned_scenario = @saved.value.pinned
@@ -23,7 +23,7 @@ pub live current = @saved.value.current
 pub live projected = Projection(@current)
 pub live pinned = @pinned_scenario.map(it => Projection(it))
 pub live is_pinned = @saved.value.pinned == @current
-pub live is_untouched = @current == principal
+pub live is_untouched = @current == opening_scenario
 pub live is_unreadable = @saved.is_unreadable
 
 // Every edit has to go through here, where it can't reach the pinned scenario.
@@ -99,7 +99,7 @@ pub fn paste_by_year(rows: [List<Text>]) {
   if changes.size <= 1 { toasts.show(wording.pasted(changes.size)) }
 }
 
-var before_paste = principal
+var before_paste = opening_scenario
 
 action paste(corrections: List<Correction>) {
   restart if running
@@ -124,14 +124,14 @@ pub action reset() {
   paste.stop()
 
   before = newest()
-  change_current(it => it = principal)
+  change_current(it => it = opening_scenario)
   if await offer_undo(
     "The assumptions, order, stock on hand, costs, weights and source data were reset."
   ) {
-    change_current(it => it = undone(before, principal, it))
+    change_current(it => it = undone(before, opening_scenario, it))
 
     // If a later paste is undone too, it has to uncover her figures and not the invented ones.
-    @before_paste = undone(before, principal, @before_paste)
+    @before_paste = undone(before, opening_scenario, @before_paste)
   }
 }
 

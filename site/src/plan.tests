@@ -328,11 +328,12 @@ test "undoing a reset keeps a cost and a weight that were entered since, and bri
 
 // A scenario as it was saved before there were costs.
 fn earlier_format(wear_age: Int, order: Str) -> Text {
-  batches = principal.fleet.batches.map(it => "\{\"year\":{it.year},\"installed\":{it.installed}}")
+  batches =
+    opening_scenario.fleet.batches.map(it => "\{\"year\":{it.year},\"installed\":{it.installed}}")
   """
     \{"fleet":\{"batches":[{batches.join(",")}],
     "failures":\{"early_rate":0.6,"wear_age":{wear_age},"wear_years":5,"worn_rate":9.0},
-    "median_life":14},"sales":{json.encode(principal.sales)},
+    "median_life":14},"sales":{json.encode(opening_scenario.sales)},
     "refurbishment":\{"return_rate":70.0,"success_rate":40.0,"turnaround":1},"order":{order}}
     """
 }

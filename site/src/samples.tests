@@ -1,4 +1,4 @@
-// In the principal scenario many figures coincide, such as the chosen order and the suggested one,
+// In the opening scenario many figures coincide, such as the chosen order and the suggested one,
 // so a view can show the wrong one unnoticed. These scenarios differ from each other in everything.
 import json
 import test_tabs { BrowserTab, open_blank_tab }

@@ -1,7 +1,7 @@
 import random
 import test_tabs { css, open_tab }
 import ../helpers { cell, enter, paste, paste_onto, rows_of }
-import ../model/scenario { principal }
+import ../model/scenario { opening_scenario }
 import ../samples { open_plan, heaviest }
 
 with test_tabs
@@ -115,7 +115,7 @@ test "a cost and a weight that have fallen are listed after the expected cost" {
 }
 
 test "every input is listed when they all differ, even a hidden variant's weight" {
-  rows = rows_of(open_plan(heaviest, principal), "#differences")
+  rows = rows_of(open_plan(heaviest, opening_scenario), "#differences")
   expect rows.size == 60 and rows[59].starts_with("Sold in 2026 |")
   expect rows[5].starts_with("Expected cost | £")
     and rows[14..21] == [
@@ -131,7 +131,12 @@ test "every input is listed when they all differ, even a hidden variant's weight
 
 test "the largest figures stay inside the comparison and the costs' tables, each on one line" {
   set_time_limit(3m)
-  tab = open_plan(heaviest, Scenario { ..principal, costs: heaviest.costs, order: heaviest.order })
+  tab = open_plan(heaviest, Scenario {
+    ..opening_scenario,
+    costs: heaviest.costs,
+    order: heaviest.order,
+  })
+
   for width in [340, 390, 600, 768, 900, 1366] {
     tab.resize(width, 800)
     for part in ["html", "#bets", "#differences", "#orders", "#futures > div"] {

@@ -3,7 +3,7 @@ import extra/data_table
 import ../charts/cost_chart { CostChart }
 import ../controls/entry { Field }
 import ../model/costs { Cost, read_price }
-import ../model/percent { Count }
+import ../model/count { Count }
 import ../plan
 import ../wording
 import ./tables { figure_column, heading_column }

@@ -1,6 +1,6 @@
 // Bars that are stacked by installation year, with the oldest batch at the bottom.
+import ../model/count { Count }
 import ../model/fleet { Batch }
-import ../model/percent { Count }
 import ../model/years { PastYear, Year, all_years, first_year, past_year_count }
 import ../spotlight
 import ./scale { Scale }

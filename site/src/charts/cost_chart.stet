@@ -1,5 +1,5 @@
+import ../model/count { Count }
 import ../model/fraction { Fraction }
-import ../model/percent { Count }
 import ../model/stock { largest_order }
 import ../plan
 import ../wording { boards, whole_pounds }

@@ -1,5 +1,6 @@
 // How boards fail, and how boilers are retired, as they get older.
-import ./percent { Count, Percent }
+import ./count { Count }
+import ./percent { Percent }
 import ./rounding { Parts, parts_per_board }
 
 // The first batch is this old in the last promised year.

@@ -1,6 +1,6 @@
 // The boilers in service, and the boards that they need, batch by batch.
+import ./count { Count }
 import ./curves { Failures, MedianLife, survivors }
-import ./percent { Count }
 import ./rounding { Parts, apportion, favors_largest_fractions, nearest_boards, parts_per_board }
 import ./years { PastYear, Year, past_year_count }
 

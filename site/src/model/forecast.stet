@@ -1,6 +1,6 @@
 // The demand that follows from one set of assumptions, and how any order would fare against it.
+import ./count { Count }
 import ./outcome { Outcome, most_cost }
-import ./percent { Count }
 import ./scenario { Scenario }
 import ./sizing { is_smallest_order, smallest_order }
 import ./stock { is_in_range, is_ledger_of, largest_order }

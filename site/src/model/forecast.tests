@@ -1,14 +1,14 @@
 import ./costs { Costs }
-import ./scenario { principal }
+import ./scenario { opening_scenario }
 
 const free = Costs { ordered: 0, refurbished: 0, kept: 0, unmet: 0 }
 
 fn cost_at(costs: Costs, order: Count) -> Count {
-  Forecast(Scenario { ..principal, costs }).cost_of(order)
+  Forecast(Scenario { ..opening_scenario, costs }).cost_of(order)
 }
 
 test "an order's cost is the sum of the four" {
-  expect Forecast(principal).cost_of(47_607) == 2_627_629 * 100
+  expect Forecast(opening_scenario).cost_of(47_607) == 2_627_629 * 100
 }
 
 test "each cost is charged on its own count, to the penny" {
@@ -19,6 +19,6 @@ test "each cost is charged on its own count, to the penny" {
 }
 
 test "stock on hand isn't bought again, but costs as much to keep" {
-  expect Forecast(Scenario { ..principal, on_hand: 5000 }).cost_of(42_607)
+  expect Forecast(Scenario { ..opening_scenario, on_hand: 5000 }).cost_of(42_607)
     == (2_627_629 - 5000 * 40) * 100
 }

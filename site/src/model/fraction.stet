@@ -1,5 +1,5 @@
 // A figure that's kept exact until it's shown.
-import ./percent { Count }
+import ./count { Count }
 
 pub data Fraction { total: Count, divisor: Int } where divisor >= 1
 

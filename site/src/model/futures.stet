@@ -1,8 +1,8 @@
 // An order weighed across the futures, and the order that's the best value.
+import ./count { Count }
 import ./forecast { Forecast }
 import ./fraction { Fraction }
 import ./outcome { most_cost, most_in_stock }
-import ./percent { Count }
 import ./scenario { Scenario }
 import ./stock { largest_order, most_needed }
 import ./weights { Future, Weight, all_futures }

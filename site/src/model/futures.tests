@@ -2,7 +2,7 @@ import ./costs { Costs }
 import ./curves
 import ./fleet
 import ./levers { Lever }
-import ./scenario { principal }
+import ./scenario { opening_scenario }
 import ./stock
 import ./weights { Weights }
 
@@ -15,47 +15,52 @@ fn shown(scenario: Scenario, order: Count) -> List<Count> {
 fn best(scenario: Scenario) -> Count { Futures(scenario).best_value() }
 
 test "the opening scenario's best value is larger than its suggested order" {
-  expect shown(principal, 47_607) == [4_013_316, 60, 5540, 4728]
-  expect shown(principal, 24_186) == [8_678_837, 0, 29_678, 0]
-  expect best(principal) == 57_289 and shown(principal, 57_289) == [3_522_381, 80, 1269, 10_723]
+  expect shown(opening_scenario, 47_607) == [4_013_316, 60, 5540, 4728]
+  expect shown(opening_scenario, 24_186) == [8_678_837, 0, 29_678, 0]
+  expect best(opening_scenario) == 57_289
+    and shown(opening_scenario, 57_289) == [3_522_381, 80, 1269, 10_723]
 }
 
 test "every future has the stock on hand" {
-  some_stock = Scenario { ..principal, on_hand: 5000 }
+  some_stock = Scenario { ..opening_scenario, on_hand: 5000 }
   expect best(some_stock) == 52_289 and shown(some_stock, 52_289) == [3_322_381, 80, 1269, 10_723]
-  plenty = Scenario { ..principal, on_hand: 70_000 }
+  plenty = Scenario { ..opening_scenario, on_hand: 70_000 }
   expect best(plenty) == 0 and shown(plenty, 0) == [1_166_421, 100, 0, 22_281]
 }
 
 test "the best value follows the cost of an unmet repair" {
-  cheaper = Scenario { ..principal, costs: Costs { unmet: 120 } }
+  cheaper = Scenario { ..opening_scenario, costs: Costs { unmet: 120 } }
   expect best(cheaper) == 49_450 and shown(cheaper, 49_450) == [3_291_572, 60, 4609, 5834]
-  expect best(Scenario { ..principal, costs: Costs { unmet: 1000 } }) == 66_825
-  expect best(Scenario { ..principal, costs: Costs { unmet: 30 } }) == 0
+  expect best(Scenario { ..opening_scenario, costs: Costs { unmet: 1000 } }) == 66_825
+  expect best(Scenario { ..opening_scenario, costs: Costs { unmet: 30 } }) == 0
 }
 
 test "a tie goes to the smaller order" {
   expect best(Scenario {
-    ..principal,
+    ..opening_scenario,
     costs: Costs { ordered: 0, refurbished: 0, kept: 0, unmet: 0 },
   }) == 0
 }
 
 test "a future with no weight doesn't count" {
-  same_wear = Scenario { ..principal, weights: Weights { variants: [0, 0, 2, 2, 2, 2, 2, 2] } }
+  same_wear = Scenario {
+    ..opening_scenario,
+    weights: Weights { variants: [0, 0, 2, 2, 2, 2, 2, 2] },
+  }
+
   expect shown(same_wear, 47_607) == [3_624_052, 63, 3961, 3810]
   expect best(same_wear) == 57_289 and shown(same_wear, 57_289) == [3_272_527, 88, 249, 10_094]
-  certain = Scenario { ..principal, weights: Weights { variants: [0, 0, 0, 0, 0, 0, 0, 0] } }
+  certain = Scenario { ..opening_scenario, weights: Weights { variants: [0, 0, 0, 0, 0, 0, 0, 0] } }
   expect best(certain) == 47_607 and shown(certain, 47_607) == [2_627_629, 100, 0, 0]
 }
 
 test "nor does one whose slider can't move" {
-  late = Lever.wear_age.moved(principal, 16)
+  late = Lever.wear_age.moved(opening_scenario, 16)
   expect best(late) == 11_662 and shown(late, 11_662) == [721_063, 89, 317, 1959]
 }
 
 test "the best value follows the turnaround" {
-  var scenario = principal
+  var scenario = opening_scenario
   for turnaround, expected in [56_516, 57_289, 60_009, 62_851] {
     scenario.refurbishment.turnaround = turnaround
     expect best(scenario) == expected
@@ -64,7 +69,7 @@ test "the best value follows the turnaround" {
 
 test "the largest costs are exact" {
   dearest = Scenario {
-    ..principal,
+    ..opening_scenario,
     on_hand: 5_000_000,
     costs: Costs { ordered: 10_000, refurbished: 10_000, kept: 10_000, unmet: 10_000 },
     weights: Weights { current: 10, variants: [10, 10, 10, 10, 10, 10, 10, 10] },
@@ -139,8 +144,8 @@ test "the best value is the plain model's, whatever the assumptions, costs and w
   pence: [u16; 4],
   weighting: [u8; 9],
 ) {
-  var scenario = Lever.success_rate.moved(principal, success_percent % 101)
-  scenario.fleet = fleet.Fleet { ..principal.fleet, failures, median_life }
+  var scenario = Lever.success_rate.moved(opening_scenario, success_percent % 101)
+  scenario.fleet = fleet.Fleet { ..opening_scenario.fleet, failures, median_life }
   scenario.refurbishment.turnaround = turnaround
   scenario.on_hand = on_hand
 

@@ -1,5 +1,5 @@
 import ./costs { Costs, Price }
-import ./percent { Count }
+import ./count { Count }
 import ./scenario { Scenario }
 import ./stock { OnHand, StockYear, is_in_range, is_ledger_of, largest_order, ledger, most_needed }
 import ./years { order_year, promised_year_count }

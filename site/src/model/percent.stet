@@ -1,6 +1,6 @@
 // The model counts whole boilers and whole boards, so each share of them says how it's rounded.
+import ./count { Count }
 
-pub type Count = Int where it >= 0
 pub type Percent = Decimal(1) where 0 <= it <= 100
 
 // Rounds down, which suits a supply, since nobody can fit part of a board.

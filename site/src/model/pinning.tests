@@ -1,7 +1,7 @@
 import json
 import ./costs
 import ./projection { Projection }
-import ./scenario { principal }
+import ./scenario { opening_scenario }
 
 // This is a plan as a browser saved it.
 const sample = """
@@ -18,7 +18,7 @@ const sample = """
   """
 
 test "a plan that a browser saved reads back" {
-  expect json.decode<Plan>(sample) == Plan(Scenario { ..principal, order: :own(51_000) })
+  expect json.decode<Plan>(sample) == Plan(Scenario { ..opening_scenario, order: :own(51_000) })
 }
 
 test "a saved plan with a character changed is either refused, or has an order that lasts" (

@@ -1,8 +1,8 @@
 // What follows from a scenario: its demand, the orders to choose from, and how the chosen one
 // fares.
+import ./count { Count }
 import ./futures { Futures, Prospects }
 import ./outcome { Outcome }
-import ./percent { Count }
 import ./scenario { Scenario }
 import ./sizing { is_smallest_order, smallest_order }
 import ./stock { is_in_range, is_ledger_of, largest_order }

@@ -1,5 +1,5 @@
 // Fractions of a board, and how they become whole boards.
-import ./percent { Count }
+import ./count { Count }
 
 // A failure rate is in thousandths, and climbs over 1 to 12 years, each of which divides 27,720. So
 // a boiler's expected failures are always a whole number of these parts.

@@ -73,8 +73,8 @@ const recorded_sales: List<YearlyFigure> = [
   11, 41, 62, 124, 188, 347, 521, 809, 990, 1214, 1298, 1490, 1601, 1862, 2127,
 ]
 
-// The scenario that the page opens with.
-pub const principal = Scenario {
+// What the page first shows, and what Reset goes back to.
+pub const opening_scenario = Scenario {
   fleet: Fleet {
     batches: List.filled_by(past_year_count, i => Batch {
       year: first_year + i,

@@ -1,5 +1,5 @@
 // The smallest order that lasts.
-import ./percent { Count }
+import ./count { Count }
 import ./stock { OnHand, Refurbishment, StockYear, is_in_range, is_ledger_of, most_needed }
 
 // While every repair is made, the boards that come back depend on demand alone. So the stock falls

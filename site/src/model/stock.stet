@@ -1,5 +1,6 @@
 // The stock of boards, from the day that the last order arrives.
-import ./percent { Count, Percent, whole_share }
+import ./count { Count }
+import ./percent { Percent, whole_share }
 
 // In years, where 0 stands for under a year.
 pub type Turnaround = Int where 0 <= it <= 3

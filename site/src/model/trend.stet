@@ -1,6 +1,6 @@
 // The forecast that a planner would make from past sales alone, which the model is set against.
+import ./count { Count }
 import ./fleet { YearlyFigure }
-import ./percent { Count }
 import ./years { promised_year_count }
 
 pub const fitted_years = 5
