@@ -29,11 +29,11 @@ fn counted(count: Int, noun: Str) -> Text {
 }
 
 pub fn setting(lever: Lever, scenario: Scenario) -> Text {
+  if lever == :turnaround and scenario.refurbishment.is_under_a_year() { return "Under a year" }
   position = lever.position(scenario)
   match lever.unit {
     :tenths => "{position / 10}.{position % 10}%"
     :percent => "{position}%"
-    :years if position == 0 => "Under a year"
     :years => counted(position, "year")
   }
 }

@@ -33,7 +33,7 @@ pub view Method() {
       <Topic title="Refurbishment">
         "Of the boards that are replaced, {setting(:return_rate)} are sent back, and "
         "{setting(:success_rate)} of those return to stock "
-        if plan.current.refurbishment.turnaround == 0 {
+        if plan.current.refurbishment.is_under_a_year() {
           "in under a year. They arrive in the year that they’re sent back, and can be issued in "
           "it. Each repair still needs a board on the shelf before its own comes back, and nothing "
           "comes back from before {order_year}. "

@@ -1,8 +1,9 @@
-// Each assumption as a whole number on a slider. The two failure rates count tenths of a percent.
+// Each assumption as a whole number on a slider.
 import ./curves { EarlyRate, WornRate }
 import ./percent { Percent }
 import ./scenario { Scenario }
 
+// One step of a slider is a tenth of a percent, a whole percent or a year.
 pub type Unit = tenths | percent | years
 
 pub table Lever | label: Str                        | least: Int | most: Int | unit: Unit {
@@ -29,7 +30,8 @@ pub fn Lever.position(self, scenario: Scenario) -> Int {
   }
 }
 
-// The assumption itself. Two of them count tenths of a percent, which their sliders don't.
+// The assumption as it's saved. That's its position, except that the shares sent back and
+// refurbished are saved more finely than their sliders move.
 pub spec fn Lever.exact(self, scenario: Scenario) -> Int {
   match self {
     :return_rate => scenario.refurbishment.return_rate.units

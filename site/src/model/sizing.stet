@@ -31,7 +31,7 @@ pub fn smallest_order(on_hand: OnHand, demand: [Count], refurbishment: Refurbish
     invariant every count in 0..=i { deepest_fall_in(count, demand, refurbishment) <= deepest }
     invariant any count in 0..=i { deepest_fall_in(count, demand, refurbishment) == deepest }
 
-    if refurbishment.turnaround == 0 {
+    if refurbishment.is_under_a_year() {
       deepest = max(deepest, fall + refurbishment.stock_for(needed))
     }
 

@@ -14,6 +14,9 @@ pub type OnHand = Int where 0 <= it <= most_on_hand
 // `success_rate` of the returns are refurbished, to arrive in stock `turnaround` years later.
 pub data Refurbishment { return_rate: Percent, success_rate: Percent, turnaround: Turnaround }
 
+// Whether a board can be refurbished, and issued again, in the year that it comes back.
+pub fn Refurbishment.is_under_a_year(self) -> Bool { @turnaround == 0 }
+
 // The boards that are refurbished from one year's repairs.
 pub fn Refurbishment.boards_from(self, repairs: Count) -> Count {
   claim result == @yield(repairs) and result <= repairs
@@ -132,7 +135,7 @@ pub fn ledger(supply: Count, demand: [Count], refurbishment: Refurbishment) -> L
     invariant if i > 0 { years[i - 1].closing <= supply + i * most_needed }
 
     opening = years.last()?.closing else supply
-    repairs: Count = if refurbishment.turnaround == 0 {
+    repairs: Count = if refurbishment.is_under_a_year() {
       refurbishment.repairs_from(opening, needed)
     } else if i < refurbishment.turnaround {
       0
