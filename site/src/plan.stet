@@ -3,6 +3,7 @@
 import storage
 import widgets/toasts
 import ./model/costs { Cost, Price }
+import ./model/futures { Future }
 import ./model/levers { Lever }
 import ./model/pinning { Plan }
 import ./model/projection { Projection }
@@ -10,7 +11,7 @@ import ./model/scenario { Correction, OrderChoice, OwnOrder, Scenario, opening_s
 import ./model/sheet { corrections_by_year }
 import ./model/stock { OnHand }
 import ./model/undo { undone }
-import ./model/weights { Future, Weight }
+import ./model/weights { Weight }
 import ./wording { boards }
 
 var withdrawals = 0

@@ -2,12 +2,12 @@
 import ./model/costs { Price }
 import ./model/fleet { Batch }
 import ./model/fraction { Fraction }
+import ./model/futures { Future }
 import ./model/levers { Lever }
 import ./model/outcome { Outcome }
 import ./model/projection { Projection }
 import ./model/scenario { Scenario }
 import ./model/sheet { Refusal }
-import ./model/weights { Future }
 import ./model/years { first_year, order_year }
 
 pub fn boards(count: Int) -> Text { counted(count, "board") }

@@ -2,10 +2,10 @@ import fields
 import extra/data_table { Query }
 import ../model/costs { Cost, Price }
 import ../model/fraction { Fraction }
+import ../model/futures { all_futures }
 import ../model/levers { Lever }
 import ../model/projection { Projection }
 import ../model/scenario { Measure, Scenario }
-import ../model/weights { all_futures }
 import ../model/years { first_year, order_year }
 import ../plan
 import ../wording

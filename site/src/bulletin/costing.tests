@@ -1,6 +1,6 @@
 import test_tabs { css, open_tab }
 import ../helpers { enter, enter_order, open_under_a_year, rows_of, three_orders }
-import ../model/weights { all_futures }
+import ../model/futures { all_futures }
 
 with test_tabs
 

@@ -2,10 +2,10 @@
 import test_tabs { BrowserTab, css }
 import ../model/costs { Cost }
 import ../model/fleet { YearlyFigure }
+import ../model/futures { all_futures }
 import ../model/levers { Lever }
 import ../model/outcome { Outcome }
 import ../model/projection { Projection }
-import ../model/weights { all_futures }
 import ../samples { open_sample }
 
 with test_tabs

@@ -1,7 +1,7 @@
 import icons { Icon }
 import ../model/costs { Cost }
+import ../model/futures { Future, all_futures }
 import ../model/levers { Lever }
-import ../model/weights { Future, all_futures }
 import ../model/years { order_year }
 import ../plan
 import ../wording

@@ -2,8 +2,9 @@ import fields
 import extra/data_table
 import ../controls/entry { Field }
 import ../model/fraction { Fraction }
+import ../model/futures { Future, all_futures }
 import ../model/sheet { read_number }
-import ../model/weights { Future, Weight, all_futures }
+import ../model/weights { Weight }
 import ../model/years { order_year }
 import ../plan
 import ../wording

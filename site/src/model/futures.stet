@@ -1,11 +1,45 @@
-// An order weighed across the futures, and the order that's the best value.
+// The futures, an order weighed across them, and the order that's the best value.
 import ./count { Count }
 import ./forecast { Forecast }
 import ./fraction { Fraction }
 import ./outcome { most_cost, most_in_stock }
 import ./scenario { Scenario }
 import ./stock { largest_order, most_needed }
-import ./weights { Future, Weight, all_futures }
+import ./variants { Variant }
+import ./weights { Weight }
+
+pub type Future = current | variant(Variant)
+
+pub const all_futures: List<Future> = [Future.current] + Variant.all.map(it => Future.variant(it))
+
+pub fn Future.label(self) -> Str {
+  match self {
+    :current => "Current assumptions"
+    :variant(variant) => variant.label
+  }
+}
+
+pub fn Future.least_weight(self) -> Weight {
+  if self is :current { 1 } else { 0 }
+}
+
+pub fn Future.is_shown(self, scenario: Scenario) -> Bool {
+  match self {
+    :current => true
+    :variant(variant) => variant.can_move(scenario)
+  }
+}
+
+pub fn Future.applied_to(self, scenario: Scenario) -> Scenario {
+  match self {
+    :current => scenario
+    :variant(variant) => variant.applied_to(scenario)
+  }
+}
+
+pub proof fn each_future_is_listed_once(future: Future) {
+  claim all_futures.count(it => it == future) == 1
+}
 
 // `weight` is 0 for a future that doesn't count, even if it's hidden and keeps another.
 pub data WeighedFuture { forecast: Forecast, weight: Weight }

@@ -2,10 +2,11 @@
 import ./costs { Cost, Costs }
 import ./curves { Failures }
 import ./fleet { Fleet }
+import ./futures { Future }
 import ./levers { Lever }
 import ./scenario { Scenario }
 import ./stock { Refurbishment }
-import ./weights { Future, Weights, variant_count }
+import ./weights { Weights, variant_count }
 import ./years { PastYear, first_year, past_year_count }
 
 // What becomes of `now`, if the step that led from `before` to `after` is taken back.
