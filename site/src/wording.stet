@@ -44,7 +44,7 @@ pub fn batch_share(batch: Batch, projection: Projection) -> Text {
     return "The {batch.year} boilers need no boards over the ten years."
   }
 
-  percent = (100.0 * F64(needed) / F64(projection.demand.sum())).to_fixed(1)
+  percent = (100.0 * F64(needed) / F64(projection.demand().sum())).to_fixed(1)
   "The {batch.year} boilers need {boards(needed)} over the ten years, {percent}% of demand."
 }
 

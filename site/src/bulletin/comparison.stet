@@ -71,7 +71,7 @@ view Differences(pinned: Projection) {
     figure_column("current", "Current"),
     figure_column("change", "Change"),
   ]
-  live rows = results(pinned, plan.projected) + changed_inputs(pinned.scenario, plan.current)
+  live rows = results(pinned, plan.projected) + changed_inputs(pinned.scenario(), plan.current)
 
   // There can be 60 rows, and no buttons lead to a second page.
   live table = data_table.table(@rows, row => row.measure, @columns, Query { page_size: 100 })
@@ -85,8 +85,8 @@ view Differences(pinned: Projection) {
 
 fn results(pinned: Projection, current: Projection) -> List<Difference> {
   [
-    difference("Boards needed", pinned.demand.sum(), current.demand.sum()),
-    difference("Suggested order", pinned.suggested_order, current.suggested_order),
+    difference("Boards needed", pinned.demand().sum(), current.demand().sum()),
+    difference("Suggested order", pinned.suggested_order(), current.suggested_order()),
     difference("Your order", pinned.outcome.order, current.outcome.order),
     difference("Repairs unmet", pinned.outcome.unmet(), current.outcome.unmet()),
     difference("Boards left over", pinned.outcome.left_over(), current.outcome.left_over()),

@@ -74,7 +74,7 @@ view Orders() {
 
 fn order_rows() -> List<OrderRow> {
   var rows: List<OrderRow> = [
-    order_row("Suggested order", plan.projected.suggested_order),
+    order_row("Suggested order", plan.projected.suggested_order()),
     order_row("From past sales", plan.projected.trend_order),
     order_row("Best value order", plan.projected.best_value),
   ]
@@ -83,7 +83,7 @@ fn order_rows() -> List<OrderRow> {
 }
 
 fn order_row(name: Str, order: Count) -> OrderRow {
-  prospects = plan.projected.futures.prospects_of(order)
+  prospects = plan.projected.prospects_of(order)
   OrderRow {
     name,
     boards: order.with_commas(),

@@ -30,14 +30,15 @@ fn in_cell(outcome: Outcome) -> List<Int> {
 test "the main points and the order panel tell the four orders apart" {
   set_time_limit(3m)
   (tab, current, pinned) = open_sample(each(0..3))
-  (suggested, from_sales, chosen) = (current.suggested_order, current.trend_order, current.outcome)
+  (suggested, from_sales, chosen) =
+    (current.suggested_order(), current.trend_order, current.outcome)
 
   points = numbers(tab, "#main-points dd")
   expect points[..6] == [
     suggested,
     2036,
-    current.scenario.on_hand,
-    current.demand.sum(),
+    current.scenario().on_hand,
+    current.demand().sum(),
     current.outcome_of(suggested).refurbished(),
     from_sales,
   ]
@@ -77,7 +78,7 @@ test "the comparison keeps each scenario's figures in its own column" {
   }
 
   expect difference(tab, "Back in stock after")
-    == [pinned.scenario.refurbishment.turnaround, current.scenario.refurbishment.turnaround]
+    == [pinned.scenario().refurbishment.turnaround, current.scenario().refurbishment.turnaround]
   expect difference(tab, "Expected cost")[..2]
     == [pinned, current].map(it => it.prospects().cost.rounded())
 }
@@ -96,8 +97,8 @@ fn compared(measure: Str, was: Int, now: Int) -> Compared { Compared { measure, 
 
 fn results_of(pinned: Projection, current: Projection) -> List<Compared> {
   [
-    compared("Boards needed", pinned.demand.sum(), current.demand.sum()),
-    compared("Suggested order", pinned.suggested_order, current.suggested_order),
+    compared("Boards needed", pinned.demand().sum(), current.demand().sum()),
+    compared("Suggested order", pinned.suggested_order(), current.suggested_order()),
     compared("Your order", pinned.outcome.order, current.outcome.order),
     compared("Repairs unmet", pinned.outcome.unmet(), current.outcome.unmet()),
     compared("Boards left over", pinned.outcome.left_over(), current.outcome.left_over()),
@@ -126,7 +127,7 @@ fn source_data_of(pinned: Projection, current: Projection) -> List<Compared> {
 }
 
 fn source_columns(projection: Projection) -> List<List<YearlyFigure>> {
-  [projection.scenario.fleet.batches.map(batch => batch.installed), projection.scenario.sales]
+  [projection.scenario().fleet.batches.map(batch => batch.installed), projection.scenario().sales]
 }
 
 const variants: List<(Lever, Int)> = [
@@ -139,10 +140,10 @@ test "each variant has its own suggested order, and is tried with the planner's"
   (tab, current, _) = open_sample(each(0..3))
   expect numbers(tab, "#variants > p") == [current.outcome.order]
   for row, (lever, shift) in variants {
-    position = min(lever.position(current.scenario) + shift, lever.most)
-    varied = Projection(lever.moved(current.scenario, position))
+    position = min(lever.position(current.scenario()) + shift, lever.most)
+    varied = Projection(lever.moved(current.scenario(), position))
     cell = "#variants tbody tr:nth-child({row + 1}) td:nth-child"
-    expect numbers(tab, "{cell}(2)") == [varied.suggested_order]
+    expect numbers(tab, "{cell}(2)") == [varied.suggested_order()]
     expect numbers(tab, "{cell}(3)") == in_cell(varied.outcome_of(current.outcome.order))
   }
 }
@@ -172,10 +173,10 @@ test "the ledger and its download are of the chosen order" {
 test "each order and each future is costed on the current scenario" {
   set_time_limit(3m)
   (tab, current, _) = open_sample(each(0..3))
-  var orders: List<Int> = [current.suggested_order, current.trend_order, current.best_value]
-  if current.scenario.order is :own(boards) { orders.push(boards) }
+  var orders: List<Int> = [current.suggested_order(), current.trend_order, current.best_value]
+  if current.scenario().order is :own(boards) { orders.push(boards) }
   expect tab.texts(css("#orders td:not(:first-child)")) == orders.flat_map(order => {
-    it = current.futures.prospects_of(order)
+    it = current.prospects_of(order)
     [
       order.with_commas(),
       "£{it.cost.rounded().with_commas()}",
@@ -186,12 +187,12 @@ test "each order and each future is costed on the current scenario" {
   })
 
   for row, (lever, shift) in variants {
-    position = min(lever.position(current.scenario) + shift, lever.most)
-    varied = lever.moved(current.scenario, position)
-    pence = Projection(varied).outcome_of(current.outcome.order).cost(current.scenario.costs)
+    position = min(lever.position(current.scenario()) + shift, lever.most)
+    varied = lever.moved(current.scenario(), position)
+    pence = Projection(varied).outcome_of(current.outcome.order).cost(current.scenario().costs)
     cells = "#futures tbody tr:nth-child({row + 2})"
     expect numbers(tab, "{cells} td")
       == [varied.fleet.demand(2026), varied.sales[14], (pence + 50) / 100]
-    expect tab.value(css("{cells} input")) == "{current.scenario.weights.variants[row]}"
+    expect tab.value(css("{cells} input")) == "{current.scenario().weights.variants[row]}"
   }
 }

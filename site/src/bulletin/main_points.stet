@@ -4,14 +4,14 @@ import ../wording { boards, fate, repairs, whole_percent }
 
 pub view MainPoints() {
   live projected = plan.projected
-  live on_suggested = @projected.outcome_of(@projected.suggested_order)
+  live on_suggested = @projected.outcome_of(@projected.suggested_order())
   live on_trend = @projected.outcome_of(@projected.trend_order)
-  live on_best = @projected.futures.prospects_of(@projected.best_value)
+  live on_best = @projected.prospects_of(@projected.best_value)
 
   <dl id="main-points" aria-label="Main points">
     <div class="lead">
       <dt>"Suggested last order"</dt>
-      <dd id="suggested-order">{boards(@projected.suggested_order)}</dd>
+      <dd id="suggested-order">{boards(@projected.suggested_order())}</dd>
       <dd>
         "The smallest order that meets every repair to the end of {last_year}"
         if plan.current.on_hand > 0 { ", with {plan.current.on_hand.with_commas()} on hand" }
@@ -20,7 +20,7 @@ pub view MainPoints() {
     </div>
     <div>
       <dt>"Demand over ten years"</dt>
-      <dd>{repairs(@projected.demand.sum())}</dd>
+      <dd>{repairs(@projected.demand().sum())}</dd>
       <dd>
         "Refurbishment adds {boards(@on_suggested.refurbished())} to stock, if every repair is made."
       </dd>

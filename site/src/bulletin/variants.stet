@@ -8,7 +8,7 @@ import ./tables { OutcomeCell, figure_column, heading_column }
 
 // How the planner's order fares if this variant comes true.
 fn outcome_in(variant: Variant) -> Outcome {
-  plan.projected.futures.forecast_of(:variant(variant)).outcome_of(plan.projected.outcome.order)
+  plan.projected.forecast_of(:variant(variant)).outcome_of(plan.projected.outcome.order)
 }
 
 pub data VariantRow { variant: Variant }
@@ -41,7 +41,7 @@ pub view Variants() {
     </p>
     <data_table.Table table={@table} label="Variant projections">
       view cell(row, field) {
-        varied = plan.projected.futures.forecast_of(:variant(row.variant))
+        varied = plan.projected.forecast_of(:variant(row.variant))
         match field {
           "suggested" => "{varied.suggested_order.with_commas()}"
           "outcome" => <OutcomeCell outcome={outcome_in(row.variant)}/>

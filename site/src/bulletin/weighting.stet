@@ -49,7 +49,7 @@ fn future_rows() -> List<FutureRow> {
   var rows = List<FutureRow>()
   for at, future in all_futures {
     if not future.is_shown(plan.current) { continue }
-    forecast = plan.projected.futures.forecast_of(future)
+    forecast = plan.projected.forecast_of(future)
     pence = forecast.cost_of(plan.projected.outcome.order)
     rows.push(FutureRow {
       at,

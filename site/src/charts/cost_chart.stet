@@ -9,13 +9,13 @@ import ./scale { Axis }
 data Point { order: Count, cost: Fraction }
 
 fn point_at(order: Count) -> Point {
-  Point { order, cost: plan.projected.futures.prospects_of(order).cost }
+  Point { order, cost: plan.projected.prospects_of(order).cost }
 }
 
 pub view CostChart() {
   live best = point_at(plan.projected.best_value)
   live chosen = point_at(plan.projected.outcome.order)
-  live drawn = plan.projected.futures.orders_to_try() + [@chosen.order]
+  live drawn = plan.projected.orders_to_try() + [@chosen.order]
   live across = Axis.covering(@drawn.map(it => Int(it)) + [100])
 
   // Past the largest order that's tried, every repair is made, so the line is straight.

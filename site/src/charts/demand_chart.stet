@@ -12,7 +12,8 @@ pub view DemandChart() {
   live fleet = plan.current.fleet
   live sales = plan.current.sales.map(sold => Int(sold))
   live trend = plan.projected.trend
-  live pinned = plan.pinned.map(it => all_years.map(year => it.scenario.fleet.demand(year))) else []
+  live pinned =
+    plan.pinned.map(it => all_years.map(year => it.scenario().fleet.demand(year))) else []
   live segments = stack(@fleet.batches, year => @fleet.shares(year))
   live axis = Axis.covering(@segments.map(it => it.top) + @sales + @trend + @pinned)
   live scale = Scale { first_year, last_year, axis: @axis }

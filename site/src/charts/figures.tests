@@ -16,7 +16,7 @@ test "the bars and the pinned line give each year's boilers and demand" {
   for figure in [1, 2] {
     var drawn = List<Int>()
     for year in 2012..=2036 {
-      totals = [current.scenario.fleet, pinned.scenario.fleet].map(fleet => if figure == 1 {
+      totals = [current.scenario().fleet, pinned.scenario().fleet].map(fleet => if figure == 1 {
         fleet.in_service(year)
       } else {
         fleet.demand(year)
@@ -30,7 +30,7 @@ test "the bars and the pinned line give each year's boilers and demand" {
     expect axis_covers(tab, figure, drawn)
   }
 
-  for i, sold in current.scenario.sales { expect dot(tab, 2, "sales", 2012 + i) == sold }
+  for i, sold in current.scenario().sales { expect dot(tab, 2, "sales", 2012 + i) == sold }
   for i, sold in current.trend { expect dot(tab, 2, "trend", 2027 + i) == sold }
   expect axis_covers(tab, 2, current.trend.map(sold => Int(sold)))
 }
@@ -38,7 +38,7 @@ test "the bars and the pinned line give each year's boilers and demand" {
 test "a highlighted batch's segments add up to the share that the page states" {
   set_time_limit(3m)
   (tab, current, _) = open_sample(each(0..3))
-  batch = current.scenario.fleet.batches[5]
+  batch = current.scenario().fleet.batches[5]
   tab.click("{batch.installed.with_commas()} installed in 2017")
   var highlighted = 0
   for year in 2027..=2036 {
@@ -46,7 +46,7 @@ test "a highlighted batch's segments add up to the share that the page states" {
     highlighted += top - bottom
   }
 
-  percent = (100.0 * F64(highlighted) / F64(current.demand.sum())).to_fixed(1)
+  percent = (100.0 * F64(highlighted) / F64(current.demand().sum())).to_fixed(1)
   expect tab.texts(css("#batches p")) == [
     "The 2017 boilers need {highlighted.with_commas()} boards over the ten years, {percent}% of demand.",
   ]
@@ -55,10 +55,10 @@ test "a highlighted batch's segments add up to the share that the page states" {
 test "the stock chart and its key follow both ledgers" {
   set_time_limit(3m)
   (tab, current, pinned) = open_sample(each(0..3))
-  (on_hand, order) = (current.scenario.on_hand, current.outcome.order)
+  (on_hand, order) = (current.scenario().on_hand, current.outcome.order)
   expect bar(tab, 3, ".on_hand[data-year]") == (0, on_hand)
   expect bar(tab, 3, ".order[data-year]") == (on_hand, on_hand + order)
-  expect dot(tab, 3, "pinned", 2026) == pinned.scenario.on_hand + pinned.outcome.order
+  expect dot(tab, 3, "pinned", 2026) == pinned.scenario().on_hand + pinned.outcome.order
   for i, line in current.outcome.years {
     (in_year, other) = ("[data-year='{2027 + i}']", pinned.outcome.years[i])
     expect bar(tab, 3, ".refurbished{in_year}") == (line.opening, line.opening + line.arrivals)

@@ -10,7 +10,7 @@ import ./scale { Axis, Scale }
 pub view FleetChart() {
   live fleet = plan.current.fleet
   live pinned =
-    plan.pinned.map(it => all_years.map(year => it.scenario.fleet.in_service(year))) else []
+    plan.pinned.map(it => all_years.map(year => it.scenario().fleet.in_service(year))) else []
   live segments =
     stack(@fleet.batches, year => @fleet.batches.map(it => @fleet.batch_in_service(it, year)))
   live axis = Axis.covering(@segments.map(it => it.top) + @pinned)

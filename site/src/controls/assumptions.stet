@@ -15,7 +15,7 @@ pub view Assumptions() {
     <button id="drawer" class="plain" aria-expanded={@is_open} on.click={@is_open = not @is_open}>
       <Icon name={if @is_open { icons.chevron_down } else { icons.sliders_horizontal }}/>
       <strong>"Assumptions"</strong>
-      <span>"Suggested: {plan.projected.suggested_order.with_commas()}"</span>
+      <span>"Suggested: {plan.projected.suggested_order().with_commas()}"</span>
     </button>
     <div class="levers">
       <header>

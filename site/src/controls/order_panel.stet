@@ -19,7 +19,7 @@ pub view OrderPanel() {
   // The slider's end ignores the planner's own figure, or it would move as she dragged toward it.
   live slider_end = Axis.covering([
     100,
-    @projected.suggested_order * 3 / 2,
+    @projected.suggested_order() * 3 / 2,
     @projected.trend_order,
     @projected.best_value,
   ]).high
@@ -46,7 +46,7 @@ pub view OrderPanel() {
     </div>
     <div class="choices" role="radiogroup" aria-label="Your order">
       <Choice choice={:suggested} label="The suggested order"/>
-      <b>{@projected.suggested_order.with_commas()}</b>
+      <b>{@projected.suggested_order().with_commas()}</b>
       <Choice choice={:trend} label="Past sales, extended"/>
       <b>{@projected.trend_order.with_commas()}</b>
       <Choice choice={:best_value} label="Best value"/>

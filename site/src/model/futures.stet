@@ -42,10 +42,10 @@ pub proof fn each_future_is_listed_once(future: Future) {
 }
 
 // `weight` is 0 for a future that doesn't count, even if it's hidden and keeps another.
-pub data WeighedFuture { forecast: Forecast, weight: Weight }
+data WeighedFuture { forecast: Forecast, weight: Weight }
 
 // There's an item for each of `all_futures`, so the current assumptions come first.
-pub type Futures { pub readonly all: List<WeighedFuture> }
+pub type Futures { all: List<WeighedFuture> }
   claim @all.size == 9 and @all[0].weight >= 1
 
 pub fn Futures.new(scenario: Scenario) -> Futures {
@@ -63,6 +63,9 @@ pub fn Futures.new(scenario: Scenario) -> Futures {
     }),
   }
 }
+
+// The forecast on the current assumptions.
+pub fn Futures.current(self) -> read Forecast { @all[0].forecast }
 
 pub fn Futures.forecast_of(self, future: Future) -> read Forecast {
   at = all_futures.find(future) else panic("every future is listed")
@@ -174,7 +177,7 @@ pub fn Futures.best_value(self) -> Count {
   }
 
   // Nor is it ever expected to cost her more than the suggested order, or than ordering nothing.
-  claim @weighted_cost(result) <= @weighted_cost(@all[0].forecast.suggested_order)
+  claim @weighted_cost(result) <= @weighted_cost(@current().suggested_order)
   claim @weighted_cost(result) <= @weighted_cost(0)
 
   orders = @orders_to_try()

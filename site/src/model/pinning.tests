@@ -30,7 +30,7 @@ test "a saved plan with a character changed is either refused, or has an order t
   bytes[at % bytes.size] = characters[choice % characters.size]
   plan = json.try_decode<Plan>(bytes.utf8_lossy()) else return
   projection = Projection(plan.current)
-  expect projection.outcome_of(projection.suggested_order).unmet() == 0
+  expect projection.outcome_of(projection.suggested_order()).unmet() == 0
 }
 
 test "a plan from before there were costs opens with the starting stock, costs and weights" {

@@ -5,9 +5,9 @@ import ./scenario { opening_scenario }
 
 test "the opening scenario's demand peaks long after past sales would suggest" {
   projection = Projection(opening_scenario)
-  expect projection.demand == [2657, 3449, 4541, 5789, 6971, 7864, 8327, 8334, 7967, 7353]
+  expect projection.demand() == [2657, 3449, 4541, 5789, 6971, 7864, 8327, 8334, 7967, 7353]
   expect projection.peak() == (2034, 8334)
-  expect projection.suggested_order == 47_607
+  expect projection.suggested_order() == 47_607
   expect projection.outcome.left_over() == 0 and projection.outcome.first_short_year() is none
 }
 
@@ -24,11 +24,11 @@ test "an order that's sized on past sales runs out early" {
 
 test "stock on hand comes off both orders, and opens the ledger with the chosen one" {
   some_stock = Projection(Scenario { ..opening_scenario, on_hand: 5000 })
-  expect some_stock.suggested_order == 42_607 and some_stock.trend_order == 19_186
+  expect some_stock.suggested_order() == 42_607 and some_stock.trend_order == 19_186
   expect some_stock.outcome.years == Projection(opening_scenario).outcome.years
 
   plenty = Projection(Scenario { ..opening_scenario, on_hand: 70_000 })
-  expect plenty.suggested_order == 0 and plenty.trend_order == 0
+  expect plenty.suggested_order() == 0 and plenty.trend_order == 0
   expect plenty.outcome.left_over() == 22_393
 }
 
@@ -36,7 +36,7 @@ test "the suggested order follows the turnaround" {
   var scenario = opening_scenario
   for turnaround, expected in [45_549, 47_607, 49_837, 52_170] {
     scenario.refurbishment.turnaround = turnaround
-    expect Projection(scenario).suggested_order == expected
+    expect Projection(scenario).suggested_order() == expected
   }
 }
 
@@ -45,8 +45,8 @@ test "a small fleet's fractions of a failure add up to whole boards" {
   for i in 0..15 { small.fleet.batches[i].installed = 80 }
   small.fleet.failures.wear_age = 16
   projection = Projection(small)
-  expect projection.demand == [6, 6, 6, 6, 7, 7, 8, 8, 9, 9]
-  expect projection.suggested_order == 60
+  expect projection.demand() == [6, 6, 6, 6, 7, 7, 8, 8, 9, 9]
+  expect projection.suggested_order() == 60
 }
 
 test "a slowly climbing failure rate loses no demand" {
@@ -59,8 +59,8 @@ test "a slowly climbing failure rate loses no demand" {
   }
 
   projection = Projection(slow)
-  expect projection.demand.sum() == 4088
-  expect projection.suggested_order == 3217
+  expect projection.demand().sum() == 4088
+  expect projection.suggested_order() == 3217
 }
 
 test "any figures that can be entered give an order that just lasts" (
@@ -80,7 +80,7 @@ test "any figures that can be entered give an order that just lasts" (
   }
 
   for projection in [Projection(scenario), Projection(Scenario { ..scenario, on_hand })] {
-    order = projection.suggested_order
+    order = projection.suggested_order()
     expect projection.outcome.unmet() == 0
     expect order == 0 or projection.outcome_of(order - 1).unmet() > 0
   }
