@@ -6,6 +6,7 @@ import ./model/futures { Future }
 import ./model/levers { Lever }
 import ./model/outcome { Outcome }
 import ./model/projection { Projection }
+import ./model/readers { figure_rule }
 import ./model/scenario { Scenario }
 import ./model/sheet { Refusal }
 import ./model/years { first_year, order_year }
@@ -70,15 +71,7 @@ pub fn fate(outcome: Outcome) -> Text {
 
 pub fn pasted(count: Int) -> Text { "The paste replaced {counted(count, "figure")}." }
 
-pub const figure_rule = "must be a whole number from 0 to 5,000,000"
-pub const price_rule = "must be from £0 to £10,000, to the penny"
-pub const order_rule = "must be a whole number from 0 to 999,999,999"
-
 pub fn weight_label(future: Future) -> Text { "Weight of “{future.label()}”" }
-
-pub fn weight_rule(future: Future) -> Text {
-  "must be a whole number from {future.least_weight()} to 10"
-}
 
 pub fn refused_entry(label: Str, entry: Str, rule: Str) -> Text {
   given = if entry.is_blank() { "blank" } else { quoted(entry.trim()) }

@@ -2,8 +2,9 @@ import fields
 import extra/data_table
 import ../charts/cost_chart { CostChart }
 import ../controls/entry { Field }
-import ../model/costs { Cost, read_price }
+import ../model/costs { Cost }
 import ../model/count { Count }
+import ../model/readers { price_rule, read_price }
 import ../plan
 import ../wording
 import ./tables { figure_column, heading_column }
@@ -35,7 +36,7 @@ view PriceField(cost: Cost) {
       label={cost.label}
       inputmode="decimal"
       shown={wording.price(plan.current.costs.price(cost))}
-      rule={wording.price_rule}
+      rule={price_rule}
       read_entry={read_price}
       on.enter={plan.set_price(cost, value)}
     />

@@ -4,8 +4,8 @@ import extra/data_table
 import extra/data_table/clipboard_text
 import extra/data_table/grid
 import ../model/fleet { YearlyFigure }
+import ../model/readers { figure_rule, read_figure }
 import ../model/scenario { Correction, Scenario }
-import ../model/sheet { read_figure }
 import ../model/years { PastYear }
 import ../plan
 import ../wording
@@ -19,7 +19,7 @@ pub Entered is Shown {
 }
 
 pub Entered is FromText {
-  misfit = wording.figure_rule
+  misfit = figure_rule
 
   fn read(text: Str) -> Entered? { Entered { count: try read_figure(text) } }
 }

@@ -3,8 +3,8 @@ import extra/data_table
 import ../controls/entry { Field }
 import ../model/fraction { Fraction }
 import ../model/futures { Future, all_futures }
-import ../model/sheet { read_number }
-import ../model/weights { Weight }
+import ../model/readers { read_weight, weight_rule }
+import ../model/weights { most_weight }
 import ../model/years { order_year }
 import ../plan
 import ../wording
@@ -30,9 +30,9 @@ pub view Weighting() {
   <section id="futures">
     <h2>"How much each future counts"</h2>
     <p>
-      "Give each future a weight of up to 10, or give a variant 0 to leave it out. One that would "
-      "have needed far more or fewer boards than were sold in {latest_year} may deserve less. The "
-      "costs are for your order of {wording.boards(@order)}."
+      "Give each future a weight of up to {most_weight}, or give a variant 0 to leave it out. One "
+      "that would have needed far more or fewer boards than were sold in {latest_year} may deserve "
+      "less. The costs are for your order of {wording.boards(@order)}."
     </p>
     <data_table.Table table={@table} label="The futures and their weights" class="in-pane">
       view cell(row, field) {
@@ -63,18 +63,12 @@ fn future_rows() -> List<FutureRow> {
   rows
 }
 
-fn read_weight(future: Future, text: Str) -> Weight? {
-  weight = try Weight.of(try read_number(text))
-  if weight < future.least_weight() { return none }
-  weight
-}
-
 view WeightField(future: Future) {
   <Field
     label={wording.weight_label(future)}
     inputmode="numeric"
     shown="{plan.current.weights.of_future(future)}"
-    rule={wording.weight_rule(future)}
+    rule={weight_rule(future)}
     read_entry={read_weight(future, _)}
     on.enter={plan.set_weight(future, value)}
   />

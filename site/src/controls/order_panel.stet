@@ -1,10 +1,8 @@
 import ../charts/scale { Axis }
+import ../model/readers { on_hand_rule, order_rule, read_on_hand, read_order }
 import ../model/scenario { OrderChoice, OwnOrder }
-import ../model/sheet { read_number }
-import ../model/stock { OnHand }
 import ../model/years { last_year }
 import ../plan
-import ../wording
 import ./entry { Field, refuse }
 import ./pin { Pin }
 import ./slider { Slider }
@@ -35,7 +33,7 @@ pub view OrderPanel() {
     @has_typed = false
     match read_order(text.trim()) {
       some(figure) => choose_own(figure)
-      none => refuse("Your own figure", text, wording.order_rule)
+      none => refuse("Your own figure", text, order_rule)
     }
   }
 
@@ -76,10 +74,6 @@ pub view OrderPanel() {
   </section>
 }
 
-fn read_order(text: Str) -> OwnOrder? { OwnOrder.of(try read_number(text)) }
-
-fn read_on_hand(text: Str) -> OnHand? { OnHand.of(try read_number(text)) }
-
 view StockOnHand() {
   <label class="on-hand">
     "Stock on hand"
@@ -87,7 +81,7 @@ view StockOnHand() {
       label="Stock on hand"
       inputmode="numeric"
       shown={plan.current.on_hand.with_commas()}
-      rule={wording.figure_rule}
+      rule={on_hand_rule}
       read_entry={read_on_hand}
       on.enter={plan.set_on_hand(value)}
     />

@@ -4,7 +4,10 @@ import ./curves { Failures, MedianLife, survivors }
 import ./rounding { Parts, apportion, favors_largest_fractions, nearest_boards, parts_per_board }
 import ./years { PastYear, Year, past_year_count }
 
-pub type YearlyFigure = Int where 0 <= it <= 5_000_000, "must be from 0 to 5,000,000"
+pub const largest_yearly_figure = 5_000_000
+
+// The boilers installed, or the boards sold, in one year.
+pub type YearlyFigure = Int where 0 <= it <= largest_yearly_figure
 
 // The boilers that were installed in one year.
 pub data Batch { key year: PastYear, installed: YearlyFigure }

@@ -3,13 +3,11 @@ import json { Json }
 import ./costs { Costs }
 import ./curves { Failures }
 import ./fleet { Batch, Fleet, YearlyFigure }
-import ./stock { OnHand, Refurbishment }
+import ./stock { OnHand, Refurbishment, largest_order }
 import ./weights { Weights }
 import ./years { PastYear, first_year, past_year_count }
 
-// The limit is above what the largest fleet would need if every board failed every year.
-pub type OwnOrder = Int
-  where 0 <= it <= 999_999_999, "Enter a whole number of boards, from 0 to 999,999,999."
+pub type OwnOrder = Int where 0 <= it <= largest_order
 
 // The first three follow the assumptions, while the planner's own figure stays as she set it.
 pub type OrderChoice = suggested | trend | best_value | own(OwnOrder)

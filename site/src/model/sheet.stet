@@ -1,6 +1,7 @@
 // Rows from a spreadsheet that begin with their year. They have the source data's columns, which
 // are Year, Installed, Boards sold and Modeled, though a row may stop early. The last is ignored.
 import ./fleet { YearlyFigure }
+import ./readers { read_figure }
 import ./scenario { Correction, Measure }
 import ./years { PastYear }
 
@@ -10,15 +11,6 @@ pub type Fault = no_year | repeated(PastYear) | too_wide(PastYear) | bad_figure(
 
 // `row` counts from 0.
 pub data Refusal { row: Size, fault: Fault }
-
-// A number may have commas, as spreadsheets copy them, if they're in the right places.
-pub fn read_number(text: Str) -> Int? {
-  number = try text.replace(",", "").to_int()
-  if text.has(',') and text != number.with_commas() { return none }
-  number
-}
-
-pub fn read_figure(text: Str) -> YearlyFigure? { YearlyFigure.of(try read_number(text)) }
 
 fn year_of(row: [Text]) -> PastYear? {
   cell = try row.first()

@@ -115,7 +115,8 @@ pub spec fn Refurbishment.yield(self, repairs: Int) -> Int {
 // Even the largest fleet, of 15 batches of 5,000,000, can't need more boards than this in a year.
 pub const most_needed = 75_000_000
 
-// This is the most that the planner can enter.
+// This is the most that the planner can enter. It's above what the largest fleet would need if
+// every board failed every year.
 pub const largest_order = 999_999_999
 
 // No figure overflows on demand like this.

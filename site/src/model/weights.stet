@@ -4,7 +4,9 @@ import ./variants { Variant }
 
 pub const variant_count = 8
 
-pub type Weight = Int where 0 <= it <= 10
+pub const most_weight = 10
+
+pub type Weight = Int where 0 <= it <= most_weight
 
 // The current assumptions always count, so there's always something to average.
 pub data Weights { current: Weight = 4, variants: List<Weight> = [2, 2, 2, 2, 2, 2, 2, 2] }
