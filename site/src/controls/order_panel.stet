@@ -3,12 +3,11 @@ import ../model/readers { on_hand_rule, order_rule, read_on_hand, read_order }
 import ../model/scenario { OrderChoice, OwnOrder }
 import ../model/years { last_year }
 import ../plan
-import ./entry { Field, refuse }
+import ./entry { Field }
 import ./pin { Pin }
 import ./slider { Slider }
 
 pub view OrderPanel() {
-  // A click on the slider is heard before the field is left, and drops what was being typed.
   var has_typed = false
 
   live projected = plan.projected
@@ -22,19 +21,10 @@ pub view OrderPanel() {
     @projected.best_value,
   ]).high
 
-  fn choose_own(figure: OwnOrder) {
+  // A click on the slider is heard before the field is left, and drops what was being typed.
+  fn slide_to(figure: OwnOrder) {
     @has_typed = false
     plan.choose_order(:own(figure))
-  }
-
-  // A browser only reports a change if the field's text differs, but the same figure is an entry
-  // too.
-  fn finish_entry(text: Str) {
-    @has_typed = false
-    match read_order(text.trim()) {
-      some(figure) => choose_own(figure)
-      none => refuse("Your own figure", text, order_rule)
-    }
   }
 
   <section id="order">
@@ -50,23 +40,21 @@ pub view OrderPanel() {
       <Choice choice={:best_value} label="Best value"/>
       <b>{@projected.best_value.with_commas()}</b>
       <Choice choice={:own(@order)} label="My own figure"/>
-      // An `on.input` on the field itself would put its text back after each key.
-      <div on.input={@has_typed = true}>
-        <input
-          class="entry"
-          inputmode="numeric"
-          aria-label="Boards to order"
-          value={@order.with_commas()}
-          on.change={if @has_typed { finish_entry(value) }}
-          on.focus={@has_typed = false}
-          on.keydown={if event.key == "Enter" { finish_entry(value) }}
-          on.blur={if @has_typed { finish_entry(value) }}
-        />
-      </div>
+      <Field
+        label="Boards to order"
+        name="Your own figure"
+        inputmode="numeric"
+        shown={@order.with_commas()}
+        rule={order_rule}
+        read_entry={read_order}
+        takes_shown={true}
+        has_typed={edit @has_typed}
+        on.enter={plan.choose_order(:own(value))}
+      />
     </div>
     <label class="size screen-only">
       "Size of the order"
-      <Slider min="0" max={@slider_end} position={@order} on.move={choose_own(value)}/>
+      <Slider min="0" max={@slider_end} position={@order} on.move={slide_to(value)}/>
     </label>
     <StockOnHand/>
     <Verdict/>
