@@ -55,10 +55,9 @@ pub fn retype(tab: BrowserTab, was: Str, now: Str) {
   enter(tab, css("#source input"), now)
 }
 
-// Pastes into the source data, wherever its cursor is.
-pub fn paste(tab: BrowserTab, text: Str) { tab.paste(css("#source [role='grid']"), text) }
+pub fn paste_at_cursor(tab: BrowserTab, text: Str) { tab.paste(css("#source [role='grid']"), text) }
 
 pub fn paste_onto(tab: BrowserTab, start: Str, text: Str) {
   tab.click(cell(start))
-  paste(tab, text)
+  paste_at_cursor(tab, text)
 }

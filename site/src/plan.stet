@@ -1,21 +1,27 @@
 // The scenario that the planner is working on, and the one that she has pinned. Both are kept in
-// the browser, and any step that throws her work away offers to bring it back.
+// the browser, and any step that throws her work away offers to bring it back. model/offers.stet
+// says what ends each offer.
 import storage
 import widgets/toasts
 import ./model/costs { Cost, Price }
 import ./model/futures { Future }
 import ./model/levers { Lever }
+import ./model/offers { Offers, Step }
 import ./model/pinning { Plan }
 import ./model/projection { Projection }
 import ./model/scenario { Correction, OrderChoice, OwnOrder, Scenario, opening_scenario }
 import ./model/sheet { corrections_by_year }
 import ./model/stock { OnHand }
-import ./model/undo { undone }
 import ./model/weights { Weight }
 import ./wording { boards }
 
-var withdrawals = 0
-live saved = storage.slot("plan", Plan(opening_scenario), on.outside_change: withdraw_undo())
+var offers = Offers()
+
+live saved = storage.slot(
+  "plan",
+  Plan(opening_scenario),
+  on.outside_change: @offers.end_for(:change_in_another_tab),
+)
 
 // By itself, so that the pinned scenario's best value isn't searched for again at every edit.
 live pinned_scenario = @saved.value.pinned
@@ -52,9 +58,9 @@ pub fn choose_order(order: OrderChoice) {
   before = newest().order
   change_current(it => it.order = order)
   if order is :own(_) {
-    offer_own_order.stop()
+    @offers.end_for(:choose_own_order)
   } else if before is :own(count) {
-    offer_own_order(count)
+    offer_undo(:drop_own_order(count), "Your own figure of {boards(count)} was dropped.")
   }
 }
 
@@ -62,20 +68,7 @@ pub fn choose_order(order: OrderChoice) {
 pub fn return_to_own_order(shown: OwnOrder) {
   // Another tab's change ends the offer, and the news of it can come late.
   @saved.read_again()
-  dropped = if offer_own_order.running { @dropped_order } else { none }
-  choose_order(:own(dropped else shown))
-}
-
-var dropped_order: OwnOrder? = none
-
-// This stays on offer while she tries the other orders, but not once she has a new figure.
-action offer_own_order(count: OwnOrder) {
-  restart if running
-
-  @dropped_order = count
-  if await offer_undo("Your own figure of {boards(count)} was dropped.") {
-    change_current(it => it.order = :own(count))
-  }
+  choose_order(:own(@offers.dropped_order() else shown))
 }
 
 // Only a paste can change several cells at once.
@@ -100,40 +93,30 @@ pub fn paste_by_year(rows: [List<Text>]) {
   if changes.size <= 1 { toasts.show(wording.pasted(changes.size)) }
 }
 
-var before_paste = opening_scenario
-
-action paste(corrections: List<Correction>) {
-  restart if running
-
-  @before_paste = newest()
+fn paste(corrections: List<Correction>) {
+  before = newest()
   change_current(it => {
     for correction in corrections { it.correct(correction) }
   })
 
-  after = @current
-  if await offer_undo(wording.pasted(corrections.size)) {
-    before = @before_paste
-    change_current(it => it = undone(before, after, it))
-  }
+  offer_undo(:paste(before, @current), wording.pasted(corrections.size))
 }
 
-pub action reset() {
-  restart if running
-
-  // What these two offer to undo is about to be reset anyway.
-  offer_own_order.stop()
-  paste.stop()
-
+pub fn reset() {
   before = newest()
   change_current(it => it = opening_scenario)
-  if await offer_undo(
-    "The assumptions, order, stock on hand, costs, weights and source data were reset."
-  ) {
-    change_current(it => it = undone(before, opening_scenario, it))
+  offer_undo(
+    :reset(before),
+    "The assumptions, order, stock on hand, costs, weights and source data were reset.",
+  )
+}
 
-    // If a later paste is undone too, it has to uncover her figures and not the invented ones.
-    @before_paste = undone(before, opening_scenario, @before_paste)
-  }
+// For a step that changed the current scenario.
+action offer_undo(step: Step, notice: Text) {
+  overlap if running
+
+  accepted = await wait_for_undo(step, notice) else return
+  change_current(it => accepted.undo(edit it))
 }
 
 pub fn pin() {
@@ -142,42 +125,42 @@ pub fn pin() {
 
 pub fn unpin() { replace_pinned(none, "The scenario was unpinned.") }
 
+// This does its own undoing, so that no other step can reach the pinned scenario.
 action replace_pinned(next: Scenario?, notice: Text) {
-  restart if running
+  overlap if running
 
   before = @saved.change(it => it.replace_pinned(next))
-  if before is none { return }
-  if await offer_undo(notice) { _ = @saved.change(it => it.replace_pinned(before)) }
+  if before is none {
+    @offers.end_for(:pin_or_unpin)
+  } else if await wait_for_undo(:pin_or_unpin, notice) is not none {
+    _ = @saved.change(it => it.replace_pinned(before))
+  }
 }
 
 pub fn swap_with_pinned() {
-  withdraw_undo()
+  @offers.end_for(:swap)
   @saved.change(it => it.swap())
 }
 
-// Returns true if the planner presses Undo while it's still safe.
-fn offer_undo(notice: Str) -> Bool {
-  offered_at = @withdrawals
+// Shows an offer until it ends. Returns the step to undo, if the planner presses Undo in time.
+fn wait_for_undo(step: Step, notice: Str) -> Step? {
+  number = @offers.open(step)
   is_pressed = await race(
     () => await toasts.show_with_button(notice, "Undo"),
     () => {
-      await until @withdrawals != offered_at
+      await until not @offers.is_open(number)
       false
     },
   )
 
-  if not is_pressed { return false }
+  if not is_pressed {
+    @offers.close(number)
+    return none
+  }
 
   // The news of another tab's change can come late.
   @saved.read_again()
-  if @withdrawals == offered_at { return true }
+  if @offers.accept(number) is some(accepted) { return accepted }
   toasts.show("That can’t be undone now, since another tab has changed the plan.", kind: :warning)
-  false
-}
-
-// After a swap or another tab's change, an Undo that's still on offer would overwrite the wrong
-// scenario.
-fn withdraw_undo() {
-  @withdrawals += 1
-  @dropped_order = none
+  none
 }

@@ -1,7 +1,7 @@
 import json
 import test_tabs { BrowserTab, css, open_tab }
 import ./charts/reading { dot }
-import ./helpers { cell, enter, enter_order, paste, paste_onto, suggested }
+import ./helpers { cell, enter, enter_order, paste_at_cursor, paste_onto, suggested }
 import ./samples { open_sample }
 
 with test_tabs
@@ -197,7 +197,7 @@ test "when the storage is full, the page says so, and Undo still has the unsaved
 fn paste_over_all(tab: BrowserTab) {
   tab.click(cell("2012"))
   tab.press("right")
-  paste(tab, "901\t81\n".repeat(15))
+  paste_at_cursor(tab, "901\t81\n".repeat(15))
 }
 
 test "every step that throws the planner's figures away can be undone exactly" {
@@ -226,7 +226,7 @@ test "a second pin or unpin, or a second paste, ends the Undo of the one before"
     each(("Pin this scenario", "Unpin"), ("Unpin", "Pin this scenario"), ("paste", "paste"))
   if first == "paste" { paste_over_all(tab) } else { tab.click(first) }
   between = saved_plan(tab)
-  if second == "paste" { paste(tab, "1\t2") } else { tab.click(second) }
+  if second == "paste" { paste_at_cursor(tab, "1\t2") } else { tab.click(second) }
 
   // A pin that replaces nothing has no Undo of its own.
   if first != "Unpin" {
@@ -243,7 +243,7 @@ test "a paste of one figure leaves the Undo of the paste before, which then keep
   tab = open_tab("/")
   paste_onto(tab, "2012", two_years)
   expect suggested(tab) == "53,829 boards"
-  paste(tab, "2021\t30000")
+  paste_at_cursor(tab, "2021\t30000")
   expect suggested(tab) == "53,920 boards" and tab.is_visible("The paste replaced 1 figure.")
   tab.click("Undo")
   expect tab.texts(css("#source td:nth-child(2)"))[7..10] == ["41,200", "38,400", "30,000"]

@@ -1,6 +1,6 @@
 import random
 import test_tabs { css, open_tab }
-import ../helpers { cell, enter, paste, paste_onto, rows_of }
+import ../helpers { cell, enter, paste_at_cursor, paste_onto, rows_of }
 import ../model/scenario { opening_scenario }
 import ../samples { open_plan, heaviest }
 
@@ -65,7 +65,7 @@ test "whichever figures of the source data change, just those are listed, oldest
       if rng.below(odds) == 0 { figure = rng.below(50_000).with_commas() }
     }
 
-    paste(tab, current.chunks(2).map(it => it.join("\t")).join("\n"))
+    paste_at_cursor(tab, current.chunks(2).map(it => it.join("\t")).join("\n"))
     var expected = List<Text>()
     for column, (total, label) in [("Boilers installed", "Installed"), ("Boards sold", "Sold")] {
       for at in column..30 by 2 {

@@ -1,7 +1,8 @@
 import random
 import test_tabs { BrowserTab, css, open_tab }
 import ../helpers {
-  cell, click_still, open_phone, paste, paste_onto, retype, rows_of, suggested, three_orders,
+  cell, click_still, open_phone, paste_at_cursor, paste_onto, retype, rows_of, suggested,
+  three_orders,
 }
 
 with test_tabs
@@ -137,7 +138,7 @@ test "whichever years are pasted, onto whichever year, each gets just its own fi
     }
 
     tab.click(css("#source td:first-child", text: "{start}"))
-    paste(tab, sheet.join("\n"))
+    paste_at_cursor(tab, sheet.join("\n"))
     expect entered(tab) == expected
   }
 }
@@ -182,7 +183,7 @@ test "a block that reaches the Year column is pasted into by year, wherever it w
   tab = open_tab("/")
   tab.click(cell("2,400"))
   tab.press("shift+left")
-  paste(tab, "2013\t500")
+  paste_at_cursor(tab, "2013\t500")
   expect entered(tab)[..2] == ["2012\t2,400\t11", "2013\t500\t41"]
   expect tab.has_text(css(".toast"), "The paste replaced 1 figure.")
 }
