@@ -200,6 +200,27 @@ test "the grid's refusal of one paste isn't left under a later paste by year" {
   }
 }
 
+// Presses a key on 2019's Installed cell.
+fn shows_after(tab: BrowserTab, key: Str, words: Str) -> Bool {
+  tab.click(cell("41,200"))
+  tab.press(key)
+  tab.is_visible(words)
+}
+
+test "words that a paste by year has hidden stay hidden if a key gives them again, until an edit" {
+  set_time_limit(3m)
+  (key, words) = each(
+    ("delete", "Nothing was changed. In 2019, Installed: This can't be blank."),
+    ("ctrl+c", "Copied 1 cell"),
+  )
+  tab = open_tab("/")
+  expect shows_after(tab, key, words)
+  paste_onto(tab, "2012", "2016\t500")
+  expect not shows_after(tab, key, words)
+  retype(tab, "2,400", "7")
+  expect shows_after(tab, key, words)
+}
+
 fn type_keys(tab: BrowserTab, text: Str) {
   for key in text.chars { tab.press("{key}") }
 }
