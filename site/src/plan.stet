@@ -71,35 +71,38 @@ pub fn return_to_own_order(shown: OwnOrder) {
   choose_order(:own(@offers.dropped_order() else shown))
 }
 
-// Only a paste can change several cells at once.
-pub fn correct(corrections: List<Correction>) {
-  if corrections.size > 1 {
-    paste(corrections)
-  } else if corrections.first() is some(only) {
-    change_current(it => it.correct(only))
-  }
-}
+pub fn correct(correction: Correction) { change_current(it => it.correct(correction)) }
 
-// As in a paste by position, only the figures that differ count toward Undo.
+// The line under the grid already says what this changed.
+pub fn paste_by_position(changes: [Correction]) { paste(changes, needs_notice: false) }
+
 pub fn paste_by_year(rows: [List<Text>]) {
   corrections = corrections_by_year(rows) catch refusal {
     toasts.show(wording.refused_paste(refusal, rows), kind: :error, duration: 15s)
     return
   }
 
+  // As in a paste by position, only the figures that differ count.
   before = newest()
   changes = corrections.filter(it => it.count != before.figure(it.year, it.measure))
-  correct(changes)
-  if changes.size <= 1 { toasts.show(wording.pasted(changes.size)) }
+  paste(changes, needs_notice: true)
 }
 
-fn paste(corrections: List<Correction>) {
+// One figure is easily typed again, so it takes several to offer Undo.
+fn paste(changes: [Correction], needs_notice: Bool) {
   before = newest()
-  change_current(it => {
-    for correction in corrections { it.correct(correction) }
-  })
+  if not changes.is_empty() {
+    change_current(it => {
+      for correction in changes { it.correct(correction) }
+    })
+  }
 
-  offer_undo(:paste(before, @current), wording.pasted(corrections.size))
+  notice = wording.pasted(changes.size)
+  if changes.size > 1 {
+    offer_undo(:paste(before, @current), notice)
+  } else if needs_notice {
+    toasts.show(notice)
+  }
 }
 
 pub fn reset() {

@@ -6,9 +6,16 @@ import ./source_grid { PastRow }
 // A browser sends a paste to any text that's selected, and not to the focus, so this listens to the
 // whole page. It captures, or the grid would paste by position first.
 pub helper paste_listener(on.paste: Text) {
+  var latest: ClipboardEvent? = none
+
   pub fn start() { document.on_paste(event => hear(event), capture: true) }
 
+  // The grid reports typed and pasted figures alike. An event only has a current target while it's
+  // being handled.
+  pub fn is_under_way() -> Bool { @latest?.current_target is not none }
+
   fn hear(event: ClipboardEvent) {
+    @latest = event
     if document.query_selector("#source :focus:not(input)") is none { return }
     event.prevent_default()
     event.stop_propagation()

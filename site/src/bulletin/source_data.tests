@@ -344,6 +344,19 @@ test "a paste goes to whatever has the focus, and nowhere else, whatever was sel
   expect tab.value("Stock on hand").contains("123")
 }
 
+test "a paste that the browser sends to a selected heading of the grid can be undone too" {
+  tab = open_tab("/")
+  opening = entered(tab)
+  copy_line(tab, "7\t8")
+  tab.click(cell("2,400"))
+  tab.double_click(css("#source th", text: "Installed"))
+  tab.click("Download as CSV")
+  tab.press("ctrl+v")
+  expect entered(tab)[0] == "2012\t7\t8"
+  tab.click("Undo")
+  expect entered(tab) == opening
+}
+
 test "a paste into a cell that's being typed in goes into its text" {
   tab = open_tab("/")
   copy_line(tab, "0000")

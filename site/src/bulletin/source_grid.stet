@@ -48,7 +48,11 @@ pub view SourceGrid() {
   fn save(corrections: List<Correction>) {
     @outdated.forget()
     workarounds.hold_pressed_cell_still()
-    plan.correct(corrections)
+    if @pastes.is_under_way() {
+      plan.paste_by_position(corrections)
+    } else {
+      for correction in corrections { plan.correct(correction) }
+    }
   }
 
   fn starts_in_year_column() -> Bool {
