@@ -1,8 +1,32 @@
 import test_tabs { css, open_blank_tab, open_tab }
-import ./helpers { cell }
+import ./helpers { cell, enter, rows_of, suggested, verdict }
 import ./samples { open_sample }
 
 with test_tabs
+
+test "the example in README.md comes out as it's shown" {
+  set_time_limit(3m)
+  tab = open_tab("/")
+  expect suggested(tab) == "47,607 boards"
+
+  tab.click("Past sales, extended")
+  expect tab.value("Boards to order") == "24,186" and verdict(tab) == ["29,686", "0"]
+  expect tab.is_visible("Figure 3: Stock runs short in 2032")
+  tab.click("The suggested order")
+
+  tab.click("Pin this scenario")
+  tab.type("Wear sets in after", "7")
+  expect suggested(tab) == "66,825 boards"
+  expect tab.has_text(css("#pin"), "runs short in 2033, and leaves 23,708 repairs unmet.")
+
+  tab.click("Swap with pinned")
+  enter(tab, "Stock on hand", "5,000")
+  expect tab.value("Wear sets in after") == "9" and suggested(tab) == "42,607 boards"
+
+  tab.click("Best value")
+  expect tab.value("Boards to order") == "52,289"
+  expect rows_of(tab, "#orders")[2].starts_with("Best value order | 52,289 | £3,322,381 | 80% |")
+}
 
 test "the page fits a phone, a tablet and a small laptop" {
   set_time_limit(3m)
